@@ -1,0 +1,3 @@
+// Builds a low-cost tree that joins chosen nodes of a graph: the Steiner tree problem.
+
+pub module
