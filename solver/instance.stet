@@ -1,0 +1,83 @@
+// The problem as the solvers see it, and how they turn a choice of nodes into a tree.
+
+import graph { UnionFind }
+
+// An undirected edge. `id` says what it stands for, and is kept when nodes are renumbered.
+pub data Edge { a: Int, b: Int, cost: Int, id: Int }
+
+pub fn Edge.other_end(self, node: Int) -> Int {
+  if node == @a { @b } else { @a }
+}
+
+pub fn total_cost(edges: [Edge]) -> Int { edges.sum(edge => edge.cost) }
+
+// A connected graph over the nodes `0..node_count`, and the distinct nodes that have to be joined.
+pub data Instance { node_count: Int, edges: List<Edge>, targets: List<Int> }
+
+// Returns a flag for each node, which is set for those in `nodes`.
+pub fn flags(node_count: Int, nodes: [Int]) -> List<Bool> {
+  var is_set = List.filled(node_count, false)
+  for node in nodes { is_set[node] = true }
+  is_set
+}
+
+// Returns the cheapest tree over `nodes`, less its dead ends. The nodes may repeat. They have to
+// include the targets, and be connected among themselves.
+pub fn Instance.tree_over(self, nodes: [Int]) -> List<Edge> {
+  is_chosen = flags(@node_count, nodes)
+  var edges = @edges.filter(edge => is_chosen[edge.a] and is_chosen[edge.b])
+  edges.sort_by_int(edge => edge.cost)
+
+  var joined = UnionFind.new()
+  edges.retain(edge => joined.union(edge.a, edge.b))
+  without_dead_ends(@node_count, edges, @targets)
+}
+
+// How many edges meet at a node, and the exclusive or of their positions in the list. That's enough
+// to find a leaf's only edge, or to pass through a node that has two, with no adjacency lists.
+pub data Meeting { degree: Int = 0, edge_xor: Int = 0 }
+
+pub fn meetings(node_count: Int, edges: [Edge]) -> List<Meeting> {
+  var at = List.filled(node_count, Meeting {})
+  for position, edge in edges {
+    for node in [edge.a, edge.b] {
+      at[node].degree += 1
+      at[node].edge_xor ^= position
+    }
+  }
+
+  at
+}
+
+// A leaf, and the position of the edge that it hung from.
+pub data Peeled { leaf: Int, edge: Int }
+
+// Removes leaves until the only ones left are in `kept`, and lists them in the order that they
+// went.
+pub fn peel(node_count: Int, edges: [Edge], kept: [Int]) -> List<Peeled> {
+  is_kept = flags(node_count, kept)
+  var at = meetings(node_count, edges), peeled = List<Peeled>()
+  for start in 0..node_count {
+    var leaf = start
+    while at[leaf].degree == 1 and not is_kept[leaf] {
+      edge = at[leaf].edge_xor
+      peeled.push(Peeled { leaf, edge })
+      at[leaf] = Meeting {}
+      leaf = edges[edge].other_end(leaf)
+      at[leaf].degree -= 1
+      at[leaf].edge_xor ^= edge
+    }
+  }
+
+  peeled
+}
+
+pub fn without_dead_ends(node_count: Int, edges: [Edge], targets: [Int]) -> List<Edge> {
+  is_dead = flags(edges.size, peel(node_count, edges, targets).map(peeled => peeled.edge))
+  var alive = List<Edge>()
+  for position, edge in edges {
+    if not is_dead[position] { alive.push(edge) }
+  }
+
+  alive
+}
