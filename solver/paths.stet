@@ -80,14 +80,16 @@ pub fn Network.regions(self, sources: [Int], radius: Int = unreached) -> Regions
   Regions { distance, source, toward }
 }
 
-// Adds the nodes of the path from `start` to its source, including both.
-pub fn Regions.add_trail(self, start: Int, edit nodes: List<Int>) {
-  var node = start
-  nodes.push(node)
-  while @toward[node] != node {
-    node = @toward[node]
-    nodes.push(node)
+// Returns the nodes on the paths from `starts` to their sources, ends included. Each is listed
+// once, since a great many paths may share one long stretch.
+pub fn Regions.trails(self, starts: [Int]) -> List<Int> {
+  var nodes = Set<Int>()
+  for start in starts {
+    var node = start
+    while nodes.add(node) { node = @toward[node] }
   }
+
+  nodes.keys()
 }
 
 // An edge from node `a` to node `b` of another region. `length` is that of the whole path that it

@@ -7,8 +7,8 @@ test "each node's trail is a shortest path to its nearest source" (seed: Int) {
   for node in 0..instance.node_count {
     expect regions.distance[node] == instance.targets.map(target => distance[node][target]).min()
 
-    var trail = List<Int>(), length = 0
-    regions.add_trail(node, edit trail)
+    trail = regions.trails([node])
+    var length = 0
     for at in 1..trail.size { length += distance[trail[at - 1]][trail[at]] }
     expect length == regions.distance[node]
     expect trail.last() == regions.source[node] and instance.targets.has(regions.source[node])
@@ -26,4 +26,9 @@ test "a bridge is as long as the path between its two sources" {
   ring = sample(4, [(0, 3, 9), (0, 1, 2), (1, 2, 3), (2, 3, 1)], [0, 3])
   bridges = Network(4, ring.edges).regions(ring.targets).bridges(ring.edges)
   expect bridges == [Bridge { a: 1, b: 2, length: 6 }, Bridge { a: 0, b: 3, length: 9 }]
+}
+
+test "trails that meet list their shared nodes once" {
+  fork = sample(4, [(0, 1, 1), (1, 2, 1), (1, 3, 1)], [0])
+  expect Network(4, fork.edges).regions([0]).trails([2, 3]) == [2, 1, 0, 3]
 }

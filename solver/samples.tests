@@ -59,3 +59,50 @@ pub fn all_distances(instance: Instance) -> List<List<Int>> {
 
   distance
 }
+
+// Gives two nodes the same label if these edges connect them.
+pub fn labels(node_count: Int, edges: [Edge]) -> List<Int> {
+  var label = List.filled_by(node_count, node => node)
+  for edge in edges {
+    (from, to) = (label[edge.a], label[edge.b])
+    label = label.map(own => if own == from { to } else { own })
+  }
+
+  label
+}
+
+pub fn joins_targets(instance: Instance, edges: [Edge]) -> Bool {
+  label = labels(instance.node_count, edges)
+  instance.targets.all(target => label[target] == label[instance.targets[0]])
+}
+
+// The least cost of joining the targets. It tries Prim's algorithm on each set of the other nodes.
+pub fn optimum(instance: Instance) -> Int {
+  others =
+    List.filled_by(instance.node_count, node => node).filter(node => not instance.targets.has(node))
+  var costs = List<Int>()
+  for set in 0..1 << others.size {
+    var allowed = copy instance.targets
+    for bit, node in others {
+      if (set >> bit) & 1 == 1 { allowed.push(node) }
+    }
+
+    if spanning_cost(instance.edges, allowed) is some(cost) { costs.push(cost) }
+  }
+
+  costs.min() else panic("an instance is connected")
+}
+
+// The cost of the cheapest tree that has just these nodes, if there is one.
+pub fn spanning_cost(edges: [Edge], nodes: [Int]) -> Int? {
+  inner = edges.filter(edge => nodes.has(edge.a) and nodes.has(edge.b))
+  var reached: List<Int> = [nodes[0]], cost = 0
+  while reached.size < nodes.size {
+    leaving = inner.filter(edge => reached.has(edge.a) != reached.has(edge.b))
+    cheapest = try leaving.min_by(edge => edge.cost)
+    reached.push(if reached.has(cheapest.a) { cheapest.b } else { cheapest.a })
+    cost += cheapest.cost
+  }
+
+  cost
+}
