@@ -1,3 +1,125 @@
-// Builds a low-cost tree that joins chosen nodes of a graph: the Steiner tree problem.
+// Builds a low-cost tree that joins chosen nodes of a graph, through any others that help. This is
+// the Steiner tree problem.
 
 pub module
+
+import ./solver/groups { Group }
+import ./solver/instance { Edge, peel, total_cost }
+import ./solver/nearby
+import ./solver/paths { Network }
+
+// A link that could be used, in either direction. One that's already built is free, whatever its
+// cost says.
+pub data Link { from: Int, to: Int, cost: Int, is_built: Bool = false }
+
+// What a tree pays for using this link.
+pub fn Link.price(self) -> Int {
+  if @is_built { 0 } else { @cost }
+}
+
+pub data Tree {
+  // The targets that it joins, in the order that they were given.
+  targets: List<Int>,
+  // All its nodes, beginning with the first target.
+  nodes: List<Int>,
+  // Positions in the caller's list of links. `links[i]` joins `nodes[i + 1]` to an earlier node, so
+  // they can be laid, or written as joins, in this order.
+  links: List<Int>,
+  cost: Int,
+  // True if no tree joins these targets for less. If it's false, one may or may not.
+  is_exact: Bool,
+}
+
+// One tree that has every target, or else a tree for each group of targets that can be joined.
+pub type Plan = joined(Tree) | separate(List<Tree>)
+
+// The tree, or the groups' trees in the order of their first targets.
+pub fn Plan.trees(self) -> List<Tree> {
+  match self {
+    :joined(tree) => [tree]
+    :separate(trees) => trees
+  }
+}
+
+// The solvers add a few sums of costs together, and up to this total those fit in an Int.
+pub const max_total_cost = 1_000_000_000_000_000_000
+
+// This is as many as graph.UnionFind can hold.
+pub const max_node_count = 1 << 32
+
+// A link is named by its position in the caller's list.
+pub type Problem =
+  | too_many_nodes
+  | unknown_target(Int)
+  | link_to_unknown_node(Int)
+  | negative_cost(Int)
+  | costs_too_large
+
+Problem is Shown {
+  fn text(self) -> Text {
+    match self {
+      :too_many_nodes => "a graph can have at most {max_node_count} nodes"
+      :unknown_target(node) => "target {node} isn't one of the graph's nodes"
+      :link_to_unknown_node(link) => "link {link} has an end that isn't one of the graph's nodes"
+      :negative_cost(link) => "link {link} has a negative cost"
+      :costs_too_large => "the links that aren't built cost more than {max_total_cost} in all"
+    }
+  }
+}
+
+// Joins the targets, in a graph whose nodes are `0..node_count`. With no targets, the tree is
+// empty.
+pub fn connect(node_count: Size, links: [Link], targets: [Int]) -> Plan fails Problem {
+  if find_problem(node_count, links, targets) is some(problem) { fail problem }
+
+  edges = List.filled_by(links.size, id => Edge {
+    a: links[id].from,
+    b: links[id].to,
+    cost: links[id].price(),
+    id,
+  })
+
+  trees = groups.split(node_count, edges, targets).map(group => tree_for(group))
+  match trees {
+    [] => :joined(Tree { targets: [], nodes: [], links: [], cost: 0, is_exact: true })
+    [tree] => :joined(tree)
+    else => :separate(trees)
+  }
+}
+
+fn find_problem(node_count: Size, links: [Link], targets: [Int]) -> Problem? {
+  if node_count > max_node_count { return :too_many_nodes }
+  for target in targets {
+    if not 0 <= target < node_count { return :unknown_target(target) }
+  }
+
+  var total = 0
+  for at, link in links {
+    if not (0 <= link.from < node_count and 0 <= link.to < node_count) {
+      return :link_to_unknown_node(at)
+    }
+
+    if link.price() < 0 { return :negative_cost(at) }
+    if link.price() > max_total_cost - total { return :costs_too_large }
+    total += link.price()
+  }
+
+  none
+}
+
+fn tree_for(group: Group) -> Tree {
+  Group { nodes, instance } = group
+  edges = nearby.join_nearby(instance, Network(instance.node_count, instance.edges))
+  cost = total_cost(edges)
+
+  // Peeling the tree down to its first target, and then going backward, grows it from there.
+  root = instance.targets[0]
+  grown = peel(instance.node_count, edges, [root]).reversed()
+  Tree {
+    targets: instance.targets.map(target => nodes[target]),
+    nodes: [nodes[root]] + grown.map(step => nodes[step.leaf]),
+    links: grown.map(step => edges[step.edge].id),
+    cost,
+    is_exact: cost == 0,
+  }
+}

@@ -1,0 +1,55 @@
+fn link(from: Int, to: Int, cost: Int) -> Link { Link { from, to, cost } }
+
+fn joined(node_count: Size, links: [Link], targets: [Int]) -> Tree {
+  :joined(tree) = connect(node_count, links, targets) else panic("the targets weren't joined")
+  tree
+}
+
+test "a tree grows from the first target, through the nodes that help" {
+  tree = joined(5, [link(0, 1, 2), link(1, 2, 3), link(0, 2, 9), link(1, 3, 1)], [2, 0, 2])
+  expect (tree.targets, tree.nodes, tree.links, tree.cost) == ([2, 0], [2, 1, 0], [1, 0], 5)
+}
+
+test "a built link is free, but is only used if it leads somewhere" {
+  links = [
+    link(0, 2, 5),
+    Link { from: 0, to: 1, cost: 100, is_built: true },
+    link(1, 2, 4),
+    Link { from: 2, to: 3, cost: 100, is_built: true },
+  ]
+  tree = joined(4, links, [0, 2])
+  expect (tree.links, tree.cost) == ([1, 2], 4)
+}
+
+test "targets that can't be joined come back as groups, each with its tree" {
+  :separate(trees) =
+    connect(6, [link(0, 1, 2), link(2, 3, 7)], [3, 0, 5, 1, 2]) else panic("joined")
+  expect trees.map(tree => (tree.targets, tree.cost)) == [([3, 2], 7), ([0, 1], 2), ([5], 0)]
+}
+
+test "no targets need no nodes, and one target needs no links" {
+  expect joined(0, [], []) == Tree { targets: [], nodes: [], links: [], cost: 0, is_exact: true }
+  expect joined(2, [link(0, 1, 0), link(1, 1, 0)], [1])
+    == Tree { targets: [1], nodes: [1], links: [], cost: 0, is_exact: true }
+}
+
+test "bad input is refused, with the place that's wrong" {
+  node = each(-1, 2, Int.min_value(), Int.max_value())
+  expect connect(2, [], [0, node]) fails :unknown_target(_)
+  expect connect(2, [link(0, 1, 1), link(node, 1, 1)], [0]) fails :link_to_unknown_node(1)
+  expect connect(2, [link(0, node, 1)], []) fails :link_to_unknown_node(0)
+  expect connect(2, [link(0, 1, 1), link(0, 1, -1)], [0]) fails :negative_cost(1)
+  expect connect(max_node_count + 1, [], []) fails :too_many_nodes
+}
+
+test "costs may add up to the limit, and built links don't count toward it" {
+  dear = link(0, 1, max_total_cost - 1)
+  built = Link { from: 2, to: 3, cost: Int.max_value(), is_built: true }
+  expect joined(4, [dear, link(1, 2, 1), built], [0, 3]).cost == max_total_cost
+  expect connect(3, [dear, link(1, 2, each(2, Int.max_value()))], [0, 2]) fails :costs_too_large
+}
+
+test "a problem says what's wrong" {
+  expect "{Problem.unknown_target(7)}" == "target 7 isn't one of the graph's nodes"
+  expect "{Problem.negative_cost(3)}" == "link 3 has a negative cost"
+}

@@ -1,0 +1,90 @@
+// Compares the package with SPEC.md's words, by trying every set of links in a small graph.
+
+import random
+import steiner { Link, Plan, Tree }
+
+fn cost_of(links: [Link]) -> Int {
+  links.sum(link => if link.is_built { 0 } else { link.cost })
+}
+
+fn reached_from(start: Int, links: [Link]) -> List<Int> {
+  var reached: List<Int> = [start]
+  while links.first_where(link => reached.has(link.from) != reached.has(link.to)) is some(link) {
+    reached.push(if reached.has(link.from) { link.to } else { link.from })
+  }
+
+  reached
+}
+
+// The least cost of joining the targets with `chosen` and any of `open`.
+fn optimum(chosen: [Link], open: [Link], targets: [Int]) -> Int? {
+  reached = reached_from(targets[0], chosen + open)
+  if not targets.all(target => reached.has(target)) { return none }
+  next = open.first() else return cost_of(chosen)
+  taken = try optimum(chosen + [next], open[1..], targets)
+  min(taken, optimum(chosen, open[1..], targets) else taken)
+}
+
+// Expects all that the spec says of a plan's shape, which is cheap at any size.
+fn expect_shape(links: [Link], targets: [Int], plan: Plan) {
+  var groups = List<List<Int>>()
+  for target in targets {
+    reached = reached_from(target, links)
+    groups.push_unique(Set.of(targets.filter(other => reached.has(other))).keys())
+  }
+
+  expect (plan is :joined(_)) == (groups.size <= 1)
+  if targets.is_empty() { return }
+  expect plan.trees().map(tree => tree.targets) == groups
+  for tree in plan.trees() {
+    used = tree.links.map(at => links[at])
+    expect reached_from(tree.targets[0], used).sorted() == tree.nodes.sorted()
+    expect used.size == tree.nodes.size - 1
+    expect tree.targets.all(target => tree.nodes.has(target))
+    expect tree.cost == cost_of(used)
+    for node in tree.nodes {
+      expect targets.has(node) or used.count(link => link.from == node or link.to == node) >= 2
+    }
+  }
+}
+
+fn expect_spec(node_count: Size, links: [Link], targets: [Int]) {
+  plan = steiner.connect(node_count, links, targets)
+  expect_shape(links, targets, plan)
+  for tree in plan.trees().filter(tree => not tree.targets.is_empty()) {
+    best = optimum([], links, tree.targets) else panic("a group can be joined")
+    expect best <= tree.cost <= 2 * best
+    expect tree.cost == best or not tree.is_exact
+  }
+}
+
+type Node = Int where 0 <= it < 7
+type Links = List<(Node, Node, u8, Bool)> where it.size <= 9
+
+test "any small graph gets what the spec promises" (drawn: Links, targets: List<Node>) {
+  links = drawn.map(((from, to, cost, is_built)) => Link { from, to, cost, is_built })
+  expect_spec(7, links, targets.map(target => Int(target)))
+}
+
+fn random_links(edit rng: random.Rng, node_count: Int, link_count: Int) -> List<Link> {
+  spread = [3, 20, steiner.max_total_cost / link_count][rng.below(3)]
+  List.filled_by(link_count, _ => Link {
+    from: rng.below(node_count),
+    to: rng.below(node_count),
+    cost: spread - rng.below(spread),
+    is_built: rng.below(10) == 0,
+  })
+}
+
+test "a well-linked graph gets what the spec promises" (seed: Int) {
+  var rng = random.new(seed)
+  links = random_links(edit rng, 7, 11)
+  expect_spec(7, links, List.filled_by(2 + rng.below(6), _ => rng.below(7)))
+}
+
+test "a larger graph gets trees of the right shape" (seed: Int) {
+  var rng = random.new(seed)
+  links = random_links(edit rng, 40, 20 + rng.below(80))
+  targets = List.filled_by(rng.below(12), _ => rng.below(40))
+  expect_shape(links, targets, steiner.connect(40, links, targets))
+}
