@@ -5,8 +5,7 @@ pub module
 
 import ./solver/groups { Group }
 import ./solver/instance { Edge, peel, total_cost }
-import ./solver/nearby
-import ./solver/paths { Network }
+import ./solver/solve
 
 // A link that could be used, in either direction. One that's already built is free, whatever its
 // cost says.
@@ -109,8 +108,7 @@ fn find_problem(node_count: Size, links: [Link], targets: [Int]) -> Problem? {
 
 fn tree_for(group: Group) -> Tree {
   Group { nodes, instance } = group
-  edges = nearby.join_nearby(instance, Network(instance.node_count, instance.edges))
-  cost = total_cost(edges)
+  solve.Solution { edges, is_exact } = solve.solve(instance)
 
   // Peeling the tree down to its first target, and then going backward, grows it from there.
   root = instance.targets[0]
@@ -119,7 +117,7 @@ fn tree_for(group: Group) -> Tree {
     targets: instance.targets.map(target => nodes[target]),
     nodes: [nodes[root]] + grown.map(step => nodes[step.leaf]),
     links: grown.map(step => edges[step.edge].id),
-    cost,
-    is_exact: cost == 0,
+    cost: total_cost(edges),
+    is_exact,
   }
 }

@@ -1,0 +1,43 @@
+import ./instance { total_cost }
+import ./samples { ids, joins_targets, optimum, random_instance, sample }
+
+test "simplifying keeps the optimum, and a tree is restored at no extra cost" (seed: Int) {
+  original = random_instance(seed, 10, 5, each(0, 1))
+  simplified = simplify(original)
+  smaller = simplified.instance
+  forced_cost = total_cost(simplified.unpacked([]))
+  expect forced_cost + optimum(smaller) == optimum(original)
+  expect smaller.edges.all(edge => edge.cost > 0)
+
+  tree = smaller.tree_over(List.filled_by(smaller.node_count, node => node))
+  restored = simplified.restore(original, tree)
+  expect joins_targets(original, restored)
+  expect total_cost(restored) == forced_cost + total_cost(tree)
+}
+
+fn solved_outright(original: Instance) -> List<Int> {
+  simplified = simplify(original)
+  expect simplified.instance == Instance { node_count: 1, edges: [], targets: [0] }
+  ids(simplified.restore(original, []))
+}
+
+test "a graph that's a tree is solved outright" {
+  edges = [(0, 1, 4), (1, 2, 1), (2, 3, 6), (2, 4, 1), (4, 5, 2), (4, 6, 3)]
+  expect solved_outright(sample(7, edges, [0, 3, 5])) == [0, 1, 2, 3, 4]
+}
+
+test "a ring is solved outright, by leaving out its longest stretch" {
+  edges = [(0, 1, 1), (1, 2, 1), (2, 3, 2), (3, 4, 3), (4, 5, 2), (5, 0, 2)]
+  expect solved_outright(sample(6, edges, [0, 2, 4])) == [0, 1, 4, 5]
+}
+
+test "a graph of nothing but targets is solved outright" (seed: Int) {
+  var original = random_instance(seed, 30, 1, 1)
+  original.targets = List.filled_by(original.node_count, node => node)
+  expect solved_outright(original).sum(id => original.edges[id].cost) == optimum(original)
+}
+
+test "free edges are used once each, and only where they lead to a target" {
+  edges = [(0, 1, 0), (1, 2, 0), (2, 0, 0), (2, 3, 0), (1, 4, 7), (1, 4, 3)]
+  expect solved_outright(sample(5, edges, [0, 4])) == [0, 5]
+}
