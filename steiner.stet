@@ -40,6 +40,9 @@ pub fn Plan.trees(self) -> List<Tree> {
   }
 }
 
+// How much work to spend on each group of targets.
+pub type Options = solve.Options
+
 // The solvers add a few sums of costs together, and up to this total those fit in an Int.
 pub const max_total_cost = 1_000_000_000_000_000_000
 
@@ -68,7 +71,12 @@ Problem is Shown {
 
 // Joins the targets, in a graph whose nodes are `0..node_count`. With no targets, the tree is
 // empty.
-pub fn connect(node_count: Size, links: [Link], targets: [Int]) -> Plan fails Problem {
+pub fn connect(
+  node_count: Size,
+  links: [Link],
+  targets: [Int],
+  options: Options = Options {},
+) -> Plan fails Problem {
   if find_problem(node_count, links, targets) is some(problem) { fail problem }
 
   edges = List.filled_by(links.size, id => Edge {
@@ -78,7 +86,7 @@ pub fn connect(node_count: Size, links: [Link], targets: [Int]) -> Plan fails Pr
     id,
   })
 
-  trees = groups.split(node_count, edges, targets).map(group => tree_for(group))
+  trees = groups.split(node_count, edges, targets).map(group => tree_for(group, options))
   match trees {
     [] => :joined(Tree { targets: [], nodes: [], links: [], cost: 0, is_exact: true })
     [tree] => :joined(tree)
@@ -106,9 +114,9 @@ fn find_problem(node_count: Size, links: [Link], targets: [Int]) -> Problem? {
   none
 }
 
-fn tree_for(group: Group) -> Tree {
+fn tree_for(group: Group, options: Options) -> Tree {
   Group { nodes, instance } = group
-  solve.Solution { edges, is_exact } = solve.solve(instance)
+  solve.Solution { edges, is_exact } = solve.solve(instance, options)
 
   // Peeling the tree down to its first target, and then going backward, grows it from there.
   root = instance.targets[0]

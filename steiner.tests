@@ -53,3 +53,21 @@ test "a problem says what's wrong" {
   expect "{Problem.unknown_target(7)}" == "target 7 isn't one of the graph's nodes"
   expect "{Problem.negative_cost(3)}" == "link 3 has a negative cost"
 }
+
+// Targets 0..count lie on a ring, whose links cost a little less than two spokes to the hub.
+// Joining nearby targets goes round the ring, and so comes as close to twice the optimum as it can.
+fn wheel(count: Int) -> List<Link> {
+  List.filled_by(count, node => link(node, count, 100))
+    + List.filled_by(count, node => link(node, (node + 1) % count, 199))
+}
+
+test "five targets are exact with no budget, and six with the usual one" {
+  (count, options) = each((5, Options { exact_steps: 0 }), (6, Options {}))
+  tree = connect(count + 1, wheel(count), List.filled_by(count, node => node), options).trees()[0]
+  expect tree.is_exact and tree.cost == 100 * count
+}
+
+test "a tree that may not be the best says so" {
+  tree = joined(101, wheel(100), List.filled_by(100, node => node))
+  expect not tree.is_exact and 10_000 <= tree.cost <= 20_000
+}

@@ -1,15 +1,29 @@
 // Solves one instance: simplifies it, and chooses a method for what's left.
 
+import ./exact
 import ./instance { Edge, Instance }
 import ./nearby { join_nearby }
 import ./paths { Network }
 import ./simplify { simplify }
 
+// This many targets take 15 searches of the graph, which is about what the other methods need.
+const always_exact_targets = 5
+
+// How much work to spend on each group of targets.
+pub data Options {
+  // A group of more than five targets is solved exactly if that takes at most this many steps. A
+  // step is about a nanosecond, and every four steps may need a byte of memory.
+  exact_steps: Size = 1_000_000_000,
+}
+
 pub data Solution { edges: List<Edge>, is_exact: Bool }
 
-pub fn solve(original: Instance) -> Solution {
+pub fn solve(original: Instance, options: Options) -> Solution {
   simplified = simplify(original)
   instance = simplified.instance
-  tree = join_nearby(instance, Network(instance.node_count, instance.edges))
-  Solution { edges: simplified.restore(original, tree), is_exact: instance.targets.size == 1 }
+  network = Network(instance.node_count, instance.edges)
+  is_exact =
+    instance.targets.size <= always_exact_targets or exact.fits(instance, options.exact_steps)
+  tree = if is_exact { exact.best_tree(instance, network) } else { join_nearby(instance, network) }
+  Solution { edges: simplified.restore(original, tree), is_exact }
 }

@@ -1,7 +1,7 @@
 // Compares the package with SPEC.md's words, by trying every set of links in a small graph.
 
 import random
-import steiner { Link, Plan, Tree }
+import steiner { Link, Options, Plan }
 
 fn cost_of(links: [Link]) -> Int {
   links.sum(link => if link.is_built { 0 } else { link.cost })
@@ -53,8 +53,7 @@ fn expect_spec(node_count: Size, links: [Link], targets: [Int]) {
   expect_shape(links, targets, plan)
   for tree in plan.trees().filter(tree => not tree.targets.is_empty()) {
     best = optimum([], links, tree.targets) else panic("a group can be joined")
-    expect best <= tree.cost <= 2 * best
-    expect tree.cost == best or not tree.is_exact
+    expect tree.cost == best and tree.is_exact
   }
 }
 
@@ -87,4 +86,21 @@ test "a larger graph gets trees of the right shape" (seed: Int) {
   links = random_links(edit rng, 40, 20 + rng.below(80))
   targets = List.filled_by(rng.below(12), _ => rng.below(40))
   expect_shape(links, targets, steiner.connect(40, links, targets))
+}
+
+// These graphs are too large for `optimum`, so the exact method stands in for it.
+test "with no budget, a few targets are still exact, and many are within twice the best" (
+  seed: Int,
+) {
+  var rng = random.new(seed)
+  links = random_links(edit rng, 30, 90)
+  targets = List.filled_by(4 + rng.below(7), _ => rng.below(30))
+  plan = steiner.connect(30, links, targets, Options { exact_steps: 0 })
+  expect_shape(links, targets, plan)
+  exact_trees = steiner.connect(30, links, targets).trees()
+  for at, tree in plan.trees() {
+    best = exact_trees[at]
+    expect best.is_exact and best.cost <= tree.cost <= 2 * best.cost
+    expect if tree.is_exact { tree.cost == best.cost } else { tree.targets.size > 5 }
+  }
 }
