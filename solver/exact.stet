@@ -2,10 +2,14 @@
 //
 // One target is the root, and a set of the others is a bit mask. `table[set][node]` is the cost of
 // the best tree that joins the set and the node. That tree either forks at the node into the trees
-// of two smaller sets, or reaches it by an edge from a neighbor's tree.
+// of two smaller sets, or reaches it by an edge from a neighbor's tree. An entry that can't be part
+// of the best whole tree may be left too high.
 
-import ./instance { Edge, Instance }
-import ./paths { Network, unreached }
+import ./instance { Edge, Instance, flags }
+import ./paths { Network }
+
+// This is more than any tree costs, and twice it still fits in an Int.
+const no_tree = 1 << 61
 
 // Searching a node or an arc takes about this many times as long as trying one fork.
 const steps_per_visit = 12
@@ -32,7 +36,12 @@ pub fn best_tree(instance: Instance, network: Network) -> List<Edge> {
   for set in 1..1 << others.size {
     var row = cheapest_forks(table, set, network.node_count)
     if set.count_ones() == 1 { row[others[set.trailing_zeros()]] = 0 }
-    network.spread(edit row, useful_starts(network, row), (_, _, _) => true)
+    var outside: List<Int> = [root]
+    for bit, target in others {
+      if (set >> bit) & 1 == 0 { outside.push(target) }
+    }
+
+    extend_by_paths(network, edit row, outside)
     table.push(row)
   }
 
@@ -50,7 +59,7 @@ fn each_part(set: Int, visit: fn(Int)) {
 }
 
 fn cheapest_forks(table: [List<Int>], set: Int, node_count: Int) -> List<Int> {
-  var row = List.filled(node_count, unreached)
+  var row = List.filled(node_count, no_tree)
   each_part(set, part => lower_to_sums(edit row, table[part], table[set ^ part]))
   row
 }
@@ -61,16 +70,27 @@ simd fn lower_to_sums(edit row: [Int], left: [Int], right: [Int]) {
   for node in 0..row.size { row[node] = min(row[node], left[node] + right[node]) }
 }
 
-// A search only has to start where it can improve on a neighbor, and that keeps its queue short.
-fn useful_starts(network: Network, row: [Int]) -> List<Int> {
+// Lowers each of a set's entries to the cost of coming from a neighbor. It doesn't go beyond the
+// cost of joining the set to a target outside it, since a dearer branch could be replaced by that
+// one.
+fn extend_by_paths(network: Network, edit row: [Int], outside: [Int]) {
+  is_outside = flags(row.size, outside)
+  var limit = outside.map(target => row[target]).min() else panic("the root is outside every set")
+
+  // The search only has to start where it can improve on a neighbor, and that keeps its queue
+  // short.
   var starts = List<Int>()
   for node, cost in row {
-    if cost != unreached and network.arcs_from(node).any(arc => cost + arc.cost < row[arc.to]) {
+    if cost < limit and network.arcs_from(node).any(arc => cost + arc.cost < row[arc.to]) {
       starts.push(node)
     }
   }
 
-  starts
+  network.spread(edit row, starts, (_, to, through) => {
+    if through > limit { return false }
+    if is_outside[to] { limit = through }
+    true
+  })
 }
 
 // Returns the nodes of the best tree for the root and all the other targets.
