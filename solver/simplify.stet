@@ -3,6 +3,8 @@
 
 import graph { UnionFind }
 import ./instance { Edge, Instance, flags, meetings, without_dead_ends }
+import ./nearby { spanning_bridges }
+import ./paths { Network }
 
 // What an edge of the smaller instance stands for: an original edge, or two routes end to end.
 type Route = single(Edge) | chain(Int, Int)
@@ -19,6 +21,7 @@ pub fn simplify(original: Instance) -> Simplified {
     forced: [],
   }
 
+  drop_far_edges(edit simplified.instance)
   simplified.contract(simplified.instance.edges.filter(edge => edge.cost == 0))
   while simplified.run_round() {}
   simplified
@@ -41,6 +44,17 @@ fn Simplified.unpacked(self, tree: [Edge]) -> List<Edge> {
   }
 
   edges
+}
+
+// Each node of a best tree is on a path between two targets, and so is within half the tree's cost
+// of one. Dropping the rest leaves a small problem if the targets are in one corner of a large
+// graph.
+fn drop_far_edges(edit instance: Instance) {
+  regions = Network(instance.node_count, instance.edges).regions(instance.targets)
+  known_cost = spanning_bridges(regions, instance.edges).sum(bridge => bridge.length)
+  instance.edges.retain(
+    edge => max(regions.distance[edge.a], regions.distance[edge.b]) <= known_cost / 2
+  )
 }
 
 // Returns whether another round is worthwhile. One choice can open the way for just one more, all

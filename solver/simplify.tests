@@ -41,3 +41,10 @@ test "free edges are used once each, and only where they lead to a target" {
   edges = [(0, 1, 0), (1, 2, 0), (2, 0, 0), (2, 3, 0), (1, 4, 7), (1, 4, 3)]
   expect solved_outright(sample(5, edges, [0, 4])) == [0, 5]
 }
+
+test "the part of a graph that's far from every target is dropped" {
+  // Each node of this strip has edges to the next three, so no other rule could shrink it.
+  nodes = List.filled_by(197, node => node)
+  strip = nodes.flat_map(node => [(node, node + 1, 2), (node, node + 2, 3), (node, node + 3, 4)])
+  expect simplify(sample(200, strip, [100, 105])).instance.node_count <= 10
+}
