@@ -9,18 +9,18 @@ import ./solver/solve
 
 // A link that could be used, in either direction. One that's already built is free, whatever its
 // cost says.
-pub data Link { from: Int, to: Int, cost: Int, is_built: Bool = false }
+pub data Link<Node> { from: Node, to: Node, cost: Int, is_built: Bool = false }
 
 // What a tree pays for using this link.
 pub fn Link.price(self) -> Int {
   if @is_built { 0 } else { @cost }
 }
 
-pub data Tree {
+pub data Tree<Node> {
   // The targets that it joins, in the order that they were given.
-  targets: List<Int>,
+  targets: List<Node>,
   // All its nodes, beginning with the first target.
-  nodes: List<Int>,
+  nodes: List<Node>,
   // Positions in the caller's list of links. `links[i]` joins `nodes[i + 1]` to an earlier node, so
   // they can be laid, or written as joins, in this order.
   links: List<Int>,
@@ -30,10 +30,10 @@ pub data Tree {
 }
 
 // One tree that has every target, or else a tree for each group of targets that can be joined.
-pub type Plan = joined(Tree) | separate(List<Tree>)
+pub type Plan<Node> = joined(Tree<Node>) | separate(List<Tree<Node>>)
 
 // The tree, or the groups' trees in the order of their first targets.
-pub fn Plan.trees(self) -> List<Tree> {
+pub fn Plan.trees<Node: Copy>(self) -> List<Tree<Node>> {
   match self {
     :joined(tree) => [tree]
     :separate(trees) => trees
@@ -73,10 +73,10 @@ Problem is Shown {
 // empty.
 pub fn connect(
   node_count: Size,
-  links: [Link],
+  links: [Link<Int>],
   targets: [Int],
   options: Options = Options {},
-) -> Plan fails Problem {
+) -> Plan<Int> fails Problem {
   if find_problem(node_count, links, targets) is some(problem) { fail problem }
 
   edges = List.filled_by(links.size, id => Edge {
@@ -94,7 +94,45 @@ pub fn connect(
   }
 }
 
-fn find_problem(node_count: Size, links: [Link], targets: [Int]) -> Problem? {
+// Like `connect`, but the nodes are your own names or ids. The graph has whichever ones are
+// mentioned, so a target that no link mentions is a group by itself.
+pub fn connect_named<Node: Key + Copy + Owned>(
+  links: [Link<Node>],
+  targets: [Node],
+  options: Options = Options {},
+) -> Plan<Node> fails Problem {
+  var numbers = Map<Node, Int>()
+  numbered_links = links.map(link => Link {
+    from: number_of(edit numbers, link.from),
+    to: number_of(edit numbers, link.to),
+    cost: link.cost,
+    is_built: link.is_built,
+  })
+
+  numbered_targets = targets.map(target => number_of(edit numbers, target))
+  names = numbers.keys()
+  match connect(names.size, numbered_links, numbered_targets, options) {
+    :joined(tree) => :joined(with_names(tree, names))
+    :separate(trees) => :separate(trees.map(tree => with_names(tree, names)))
+  }
+}
+
+fn number_of<Node: Key + Copy + Owned>(edit numbers: Map<Node, Int>, name: Node) -> Int {
+  next = numbers.size
+  numbers.get_or_insert(name, next)
+}
+
+fn with_names<Node: Copy + Owned>(tree: Tree<Int>, names: [Node]) -> Tree<Node> {
+  Tree {
+    targets: tree.targets.map(node => names[node]),
+    nodes: tree.nodes.map(node => names[node]),
+    links: tree.links,
+    cost: tree.cost,
+    is_exact: tree.is_exact,
+  }
+}
+
+fn find_problem(node_count: Size, links: [Link<Int>], targets: [Int]) -> Problem? {
   if node_count > max_node_count { return :too_many_nodes }
   for target in targets {
     if not 0 <= target < node_count { return :unknown_target(target) }
@@ -114,7 +152,7 @@ fn find_problem(node_count: Size, links: [Link], targets: [Int]) -> Problem? {
   none
 }
 
-fn tree_for(group: Group, options: Options) -> Tree {
+fn tree_for(group: Group, options: Options) -> Tree<Int> {
   Group { nodes, instance } = group
   solve.Solution { edges, is_exact } = solve.solve(instance, options)
 

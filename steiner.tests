@@ -1,6 +1,6 @@
-fn link(from: Int, to: Int, cost: Int) -> Link { Link { from, to, cost } }
+fn link(from: Int, to: Int, cost: Int) -> Link<Int> { Link { from, to, cost } }
 
-fn joined(node_count: Size, links: [Link], targets: [Int]) -> Tree {
+fn joined(node_count: Size, links: [Link<Int>], targets: [Int]) -> Tree<Int> {
   :joined(tree) = connect(node_count, links, targets) else panic("the targets weren't joined")
   tree
 }
@@ -56,7 +56,7 @@ test "a problem says what's wrong" {
 
 // Targets 0..count lie on a ring, whose links cost a little less than two spokes to the hub.
 // Joining nearby targets goes round the ring, and so comes as close to twice the optimum as it can.
-fn wheel(count: Int) -> List<Link> {
+fn wheel(count: Int) -> List<Link<Int>> {
   List.filled_by(count, node => link(node, count, 100))
     + List.filled_by(count, node => link(node, (node + 1) % count, 199))
 }
@@ -70,4 +70,16 @@ test "five targets are exact with no budget, and six with the usual one" {
 test "a tree that may not be the best says so" {
   tree = joined(101, wheel(100), List.filled_by(100, node => node))
   expect not tree.is_exact and 10_000 <= tree.cost <= 20_000
+}
+
+test "nodes can have names, and a name that no link has is a group by itself" {
+  links: List<Link<Text>> = [
+    Link { from: "orders", to: "customers", cost: 1 },
+    Link { from: "items", to: "orders", cost: 9, is_built: true },
+  ]
+  :joined(tree) = connect_named(links, ["customers", "items"]) else panic("not joined")
+  expect tree.nodes == ["customers", "orders", "items"] and tree.links == [0, 1] and tree.cost == 1
+
+  :separate(trees) = connect_named(links, ["staff", "items"]) else panic("joined")
+  expect trees.map(group => group.nodes) == [["staff"], ["items"]]
 }

@@ -3,11 +3,11 @@
 import random
 import steiner { Link, Options, Plan }
 
-fn cost_of(links: [Link]) -> Int {
+fn cost_of(links: [Link<Int>]) -> Int {
   links.sum(link => if link.is_built { 0 } else { link.cost })
 }
 
-fn reached_from(start: Int, links: [Link]) -> List<Int> {
+fn reached_from(start: Int, links: [Link<Int>]) -> List<Int> {
   var reached: List<Int> = [start]
   while links.first_where(link => reached.has(link.from) != reached.has(link.to)) is some(link) {
     reached.push(if reached.has(link.from) { link.to } else { link.from })
@@ -17,7 +17,7 @@ fn reached_from(start: Int, links: [Link]) -> List<Int> {
 }
 
 // The least cost of joining the targets with `chosen` and any of `open`.
-fn optimum(chosen: [Link], open: [Link], targets: [Int]) -> Int? {
+fn optimum(chosen: [Link<Int>], open: [Link<Int>], targets: [Int]) -> Int? {
   reached = reached_from(targets[0], chosen + open)
   if not targets.all(target => reached.has(target)) { return none }
   next = open.first() else return cost_of(chosen)
@@ -26,7 +26,7 @@ fn optimum(chosen: [Link], open: [Link], targets: [Int]) -> Int? {
 }
 
 // Expects all that the spec says of a plan's shape, which is cheap at any size.
-fn expect_shape(links: [Link], targets: [Int], plan: Plan) {
+fn expect_shape(links: [Link<Int>], targets: [Int], plan: Plan<Int>) {
   var groups = List<List<Int>>()
   for target in targets {
     reached = reached_from(target, links)
@@ -48,8 +48,7 @@ fn expect_shape(links: [Link], targets: [Int], plan: Plan) {
   }
 }
 
-fn expect_spec(node_count: Size, links: [Link], targets: [Int]) {
-  plan = steiner.connect(node_count, links, targets)
+fn expect_best(links: [Link<Int>], targets: [Int], plan: Plan<Int>) {
   expect_shape(links, targets, plan)
   for tree in plan.trees().filter(tree => not tree.targets.is_empty()) {
     best = optimum([], links, tree.targets) else panic("a group can be joined")
@@ -60,12 +59,13 @@ fn expect_spec(node_count: Size, links: [Link], targets: [Int]) {
 type Node = Int where 0 <= it < 7
 type Links = List<(Node, Node, u8, Bool)> where it.size <= 9
 
-test "any small graph gets what the spec promises" (drawn: Links, targets: List<Node>) {
-  links = drawn.map(((from, to, cost, is_built)) => Link { from, to, cost, is_built })
-  expect_spec(7, links, targets.map(target => Int(target)))
+test "any small graph gets what the spec promises" (drawn: Links, nodes: List<Node>) {
+  links = drawn.map(((from, to, cost, is_built)) => Link<Int> { from, to, cost, is_built })
+  targets = nodes.map(node => Int(node))
+  expect_best(links, targets, steiner.connect(7, links, targets))
 }
 
-fn random_links(edit rng: random.Rng, node_count: Int, link_count: Int) -> List<Link> {
+fn random_links(edit rng: random.Rng, node_count: Int, link_count: Int) -> List<Link<Int>> {
   spread = [3, 20, steiner.max_total_cost / link_count][rng.below(3)]
   List.filled_by(link_count, _ => Link {
     from: rng.below(node_count),
@@ -78,7 +78,8 @@ fn random_links(edit rng: random.Rng, node_count: Int, link_count: Int) -> List<
 test "a well-linked graph gets what the spec promises" (seed: Int) {
   var rng = random.new(seed)
   links = random_links(edit rng, 7, 11)
-  expect_spec(7, links, List.filled_by(2 + rng.below(6), _ => rng.below(7)))
+  targets = List.filled_by(2 + rng.below(6), _ => rng.below(7))
+  expect_best(links, targets, steiner.connect(7, links, targets))
 }
 
 test "a larger graph gets trees of the right shape" (seed: Int) {
@@ -103,4 +104,12 @@ test "with no budget, a few targets are still exact, and many are within twice t
     expect best.is_exact and best.cost <= tree.cost <= 2 * best.cost
     expect if tree.is_exact { tree.cost == best.cost } else { tree.targets.size > 5 }
   }
+}
+
+test "named nodes get what the spec promises" (seed: Int) {
+  var rng = random.new(seed)
+  links = random_links(edit rng, 8, 8)
+    .map(link => Link { ..link, from: link.from * -1000, to: link.to * -1000 })
+  targets = List.filled_by(1 + rng.below(5), _ => rng.below(8) * -1000)
+  expect_best(links, targets, steiner.connect_named(links, targets))
 }
