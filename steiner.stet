@@ -3,6 +3,8 @@
 
 pub module
 
+import ./checks/rules { bill, has_all, has_no_dead_end, is_tree }
+import ./checks/shape
 import ./solver/groups { Group }
 import ./solver/instance { Edge, peel, total_cost }
 import ./solver/solve
@@ -77,6 +79,15 @@ pub fn connect(
   targets: [Int],
   options: Options = Options {},
 ) -> Plan<Int> fails Problem {
+  claim if succeeds {
+    every tree in result.trees() {
+      is_tree(links, tree)
+        and has_all(tree, tree.targets)
+        and has_no_dead_end(links, tree)
+        and tree.cost == bill(links, tree.links)
+    }
+  }
+
   if find_problem(node_count, links, targets) is some(problem) { fail problem }
 
   edges = List.filled_by(links.size, id => Edge {
@@ -87,6 +98,10 @@ pub fn connect(
   })
 
   trees = groups.split(node_count, edges, targets).map(group => tree_for(group, options))
+
+  // The solvers aren't proved, so their answer is checked by code that is.
+  if not trees.all(tree => shape.is_sound(links, tree)) { panic("the solver built a faulty tree") }
+
   match trees {
     [] => :joined(Tree { targets: [], nodes: [], links: [], cost: 0, is_exact: true })
     [tree] => :joined(tree)

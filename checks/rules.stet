@@ -1,0 +1,47 @@
+// The words that `connect`'s claims are written in. None of this is compiled.
+
+import ../steiner { Link, Tree }
+
+pub spec fn runs_between(link: Link<Int>, a: Int, b: Int) -> Bool {
+  (link.from == a and link.to == b) or (link.from == b and link.to == a)
+}
+
+// Each node after the first is new, and is joined to an earlier one by one of the caller's links.
+// So the nodes are connected and have no loop. Every tree in the graph can be listed in this way.
+pub spec fn is_tree(links: [Link<Int>], tree: Tree<Int>) -> Bool {
+  tree.links.size == max(tree.nodes.size - 1, 0)
+    and (every i in 0..tree.links.size { 0 <= tree.links[i] < links.size })
+    and (every i in 0..tree.links.size {
+      any j in 0..i + 1 {
+        runs_between(links[tree.links[i]], tree.nodes[j], tree.nodes[i + 1])
+      }
+    })
+    and every i in 0..tree.nodes.size {
+      every j in 0..i { tree.nodes[j] != tree.nodes[i] }
+    }
+}
+
+pub spec fn has_all(tree: Tree<Int>, nodes: [Int]) -> Bool {
+  every node in nodes { tree.nodes.has(node) }
+}
+
+pub spec fn has_no_dead_end(links: [Link<Int>], tree: Tree<Int>) -> Bool {
+  every i in 0..tree.nodes.size { tree.targets.has(tree.nodes[i]) or leads_on(links, tree, i) }
+}
+
+// The node at position i isn't a leaf: it has both the link that brought it in and a later one.
+pub spec fn leads_on(links: [Link<Int>], tree: Tree<Int>, i: Int) -> Bool {
+  0 < i < tree.nodes.size
+    and any j in i..tree.links.size { touches(links, tree.links[j], tree.nodes[i]) }
+}
+
+pub spec fn touches(links: [Link<Int>], at: Int, node: Int) -> Bool {
+  links.get(at) is some(link) and (link.from == node or link.to == node)
+}
+
+// What there is to pay for the links at these positions.
+pub spec fn bill(links: [Link<Int>], used: [Int]) -> Int { used.sum(at => charge(links, at)) }
+
+pub spec fn charge(links: [Link<Int>], at: Int) -> Int {
+  if links.get(at) is some(link) and not link.is_built { link.cost } else { 0 }
+}
