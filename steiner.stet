@@ -3,7 +3,8 @@
 
 pub module
 
-import ./checks/rules { bill, has_all, has_no_dead_end, is_tree }
+import ./checks/grouping
+import ./checks/rules { bill, cannot_be_joined, has_all, has_no_dead_end, is_tree, share_out }
 import ./checks/shape
 import ./solver/groups { Group }
 import ./solver/instance { Edge, peel, total_cost }
@@ -88,6 +89,13 @@ pub fn connect(
     }
   }
 
+  claim if succeeds { share_out(result.trees(), targets) }
+  claim if succeeds and result is :separate(trees) {
+    trees.size >= 2
+      and (every tree in trees { tree.targets.size > 0 })
+      and cannot_be_joined(links, trees)
+  }
+
   if find_problem(node_count, links, targets) is some(problem) { fail problem }
 
   edges = List.filled_by(links.size, id => Edge {
@@ -97,10 +105,15 @@ pub fn connect(
     id,
   })
 
-  trees = groups.split(node_count, edges, targets).map(group => tree_for(group, options))
+  split = groups.split(node_count, edges, targets)
+  trees = split.groups.map(group => tree_for(group, options))
 
   // The solvers aren't proved, so their answer is checked by code that is.
   if not trees.all(tree => shape.is_sound(links, tree)) { panic("the solver built a faulty tree") }
+  if not (grouping.has_just(trees, targets)
+      and grouping.are_cut_off(links, trees, split.group_of)) {
+    panic("the solver divided the targets wrongly")
+  }
 
   match trees {
     [] => :joined(Tree { targets: [], nodes: [], links: [], cost: 0, is_exact: true })

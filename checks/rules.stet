@@ -45,3 +45,30 @@ pub spec fn bill(links: [Link<Int>], used: [Int]) -> Int { used.sum(at => charge
 pub spec fn charge(links: [Link<Int>], at: Int) -> Int {
   if links.get(at) is some(link) and not link.is_built { link.cost } else { 0 }
 }
+
+// The trees' targets are just the ones that were asked for.
+pub spec fn share_out(trees: [Tree<Int>], targets: [Int]) -> Bool {
+  (every target in targets {
+    any tree in trees { tree.targets.has(target) }
+  })
+    and every tree in trees {
+      every target in tree.targets { targets.has(target) }
+    }
+}
+
+// No tree in the graph, however dear, has targets of two of these groups.
+pub spec fn cannot_be_joined(links: [Link<Int>], trees: [Tree<Int>]) -> Bool {
+  every rival: Tree<Int> {
+    every i in 0..trees.size {
+      every j in 0..i {
+        not (is_tree(links, rival)
+          and has_any(rival, trees[i].targets)
+          and has_any(rival, trees[j].targets))
+      }
+    }
+  }
+}
+
+pub spec fn has_any(tree: Tree<Int>, nodes: [Int]) -> Bool {
+  any node in nodes { tree.nodes.has(node) }
+}

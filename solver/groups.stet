@@ -6,8 +6,12 @@ import ./instance { Edge, Instance }
 // Node n of the instance is `nodes[n]` of the whole graph. Its edges keep their ids.
 pub data Group { nodes: List<Int>, instance: Instance }
 
-// Returns the groups in the order of their first targets. A target that repeats is kept once.
-pub fn split(node_count: Int, edges: [Edge], targets: [Int]) -> List<Group> {
+// The groups are in the order of their first targets. `group_of` gives each node's position among
+// them, or none if it's cut off from every target.
+pub data Split { groups: List<Group>, group_of: List<Int?> }
+
+// A target that repeats is kept once.
+pub fn split(node_count: Int, edges: [Edge], targets: [Int]) -> Split {
   var joined = UnionFind.new()
   for edge in edges { _ = joined.union(edge.a, edge.b) }
 
@@ -39,5 +43,5 @@ pub fn split(node_count: Int, edges: [Edge], targets: [Int]) -> List<Group> {
     groups[at].instance.targets.push(renumbered[target])
   }
 
-  groups
+  Split { groups, group_of }
 }
