@@ -3,9 +3,13 @@
 
 pub module
 
+import ./checks/bound
 import ./checks/grouping
-import ./checks/rules { bill, cannot_be_joined, has_all, has_no_dead_end, is_tree, share_out }
+import ./checks/rules {
+  bill, cannot_be_joined, has_all, has_no_dead_end, is_tree, is_within_twice, share_out,
+}
 import ./checks/shape
+import ./solver/dendrogram
 import ./solver/groups { Group }
 import ./solver/instance { Edge, peel, total_cost }
 import ./solver/solve
@@ -89,6 +93,10 @@ pub fn connect(
     }
   }
 
+  claim if succeeds {
+    every tree in result.trees() { is_within_twice(links, tree) }
+  }
+
   claim if succeeds { share_out(result.trees(), targets) }
   claim if succeeds and result is :separate(trees) {
     trees.size >= 2
@@ -113,6 +121,10 @@ pub fn connect(
   if not (grouping.has_just(trees, targets)
       and grouping.are_cut_off(links, trees, split.group_of)) {
     panic("the solver divided the targets wrongly")
+  }
+
+  if not bound.are_within_twice(links, trees, dendrogram.draw(node_count, split.groups)) {
+    panic("the solver's tree may cost more than twice the optimum")
   }
 
   match trees {

@@ -72,3 +72,12 @@ pub spec fn cannot_be_joined(links: [Link<Int>], trees: [Tree<Int>]) -> Bool {
 pub spec fn has_any(tree: Tree<Int>, nodes: [Int]) -> Bool {
   any node in nodes { tree.nodes.has(node) }
 }
+
+// It costs at most twice as much as any tree in the graph that has its targets.
+pub spec fn is_within_twice(links: [Link<Int>], tree: Tree<Int>) -> Bool {
+  every rival: Tree<Int> {
+    if is_tree(links, rival) and has_all(rival, tree.targets) {
+      tree.cost <= 2 * bill(links, rival.links)
+    }
+  }
+}
