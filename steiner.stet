@@ -5,9 +5,7 @@ pub module
 
 import ./checks/bound
 import ./checks/grouping
-import ./checks/rules {
-  bill, cannot_be_joined, has_all, has_no_dead_end, is_tree, is_within_twice, share_out,
-}
+import ./checks/rules
 import ./checks/shape
 import ./solver/dendrogram
 import ./solver/groups { Group }
@@ -84,24 +82,25 @@ pub fn connect(
   targets: [Int],
   options: Options = Options {},
 ) -> Plan<Int> fails Problem {
+  claim succeeds == is_acceptable(node_count, links, targets)
   claim if succeeds {
     every tree in result.trees() {
-      is_tree(links, tree)
-        and has_all(tree, tree.targets)
-        and has_no_dead_end(links, tree)
-        and tree.cost == bill(links, tree.links)
+      rules.is_tree(links, tree)
+        and rules.has_all(tree, tree.targets)
+        and rules.has_no_dead_end(links, tree)
+        and tree.cost == rules.bill(links, tree.links)
     }
   }
 
   claim if succeeds {
-    every tree in result.trees() { is_within_twice(links, tree) }
+    every tree in result.trees() { rules.is_within_twice(links, tree) }
   }
 
-  claim if succeeds { share_out(result.trees(), targets) }
+  claim if succeeds { rules.share_out(result.trees(), targets) }
   claim if succeeds and result is :separate(trees) {
     trees.size >= 2
       and (every tree in trees { tree.targets.size > 0 })
-      and cannot_be_joined(links, trees)
+      and rules.cannot_be_joined(links, trees)
   }
 
   if find_problem(node_count, links, targets) is some(problem) { fail problem }
@@ -172,7 +171,15 @@ fn with_names<Node: Copy + Owned>(tree: Tree<Int>, names: [Node]) -> Tree<Node> 
   }
 }
 
+spec fn is_acceptable(node_count: Int, links: [Link<Int>], targets: [Int]) -> Bool {
+  rules.is_well_formed(node_count, links, targets)
+    and node_count <= max_node_count
+    and rules.bill_for_all(links) <= max_total_cost
+}
+
 fn find_problem(node_count: Size, links: [Link<Int>], targets: [Int]) -> Problem? {
+  claim (result is none) == is_acceptable(node_count, links, targets)
+
   if node_count > max_node_count { return :too_many_nodes }
   for target in targets {
     if not 0 <= target < node_count { return :unknown_target(target) }

@@ -81,3 +81,15 @@ pub spec fn is_within_twice(links: [Link<Int>], tree: Tree<Int>) -> Bool {
     }
   }
 }
+
+// Every target and every link's end is a node, and no link that has to be paid for costs less than
+// nothing.
+pub spec fn is_well_formed(node_count: Int, links: [Link<Int>], targets: [Int]) -> Bool {
+  (every target in targets { 0 <= target < node_count }) and every link in links {
+    0 <= link.from < node_count and 0 <= link.to < node_count and (link.is_built or link.cost >= 0)
+  }
+}
+
+pub spec fn bill_for_all(links: [Link<Int>]) -> Int {
+  links.sum(link => if link.is_built { 0 } else { link.cost })
+}
