@@ -12,3 +12,12 @@
 4. If the answer says that it's exact, there's no cheaper tree.
 5. The cost that I'm told is what the tree's links add up to, and I don't pay again for one that's already built.
 6. My targets are only split into groups when no links could join them, and none of them goes missing.
+
+## Other rules that a user would notice
+- With no targets, the result is one empty tree, which is exact and costs nothing.
+- A target that's given twice counts once. Groups, and the targets in each, are in the order that they were first given.
+- A target with no links is a group by itself. So is a misspelled name in `connect_named`, which has no list of nodes to check it against.
+- Links from a node to itself, and several links between the same two nodes, are allowed.
+- A built link is only in the tree if it leads to a target. It isn't preferred to an unbuilt link that costs 0.
+- The options' budgets are for each group, and not for the whole call.
+- The same input always gives the same tree. Which of two equally cheap trees that is, isn't promised.
