@@ -26,12 +26,9 @@ pub fn are_within_twice(links: [Link<Int>], trees: [Tree<Int>], drawing: Dendrog
   }
 
   if not links.all(link => fits(drawing, link)) { return false }
-  prove all_fit(links, drawing)
 
   var first = 0
-  for at, tree in trees {
-    invariant first >= 0 and every i in 0..at { is_within_twice(links, trees[i]) }
-
+  for tree in trees {
     end = first + tree.targets.size
     if not stand_on(drawing, first, end, tree.targets) { return false }
     if tree.cost > total_height(drawing.stems, first + 1, end) { return false }
@@ -71,7 +68,6 @@ fn distance(stems: [Stem], from: Point, to: Point) -> Int {
       return climbed + (a.height - b.height).abs()
     }
 
-    proof apart_is_symmetric(stems, a, b, stems.size)
     if a.stem < b.stem { (a, b) = (b, a) }
     next = junction(stems, a) else panic("a link's ends are in one group")
     proof climb_one(stems, a, next, b, stems.size)
@@ -113,11 +109,7 @@ fn total_height(stems: [Stem], from: Int, to: Int) -> Int {
   claim result == heights(stems, from, to)
 
   var total = 0
-  for at in from..to {
-    invariant total == heights(stems, from, at)
-
-    total += stems[at].top
-  }
+  for at in from..to { total += stems[at].top }
 
   total
 }

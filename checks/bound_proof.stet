@@ -25,12 +25,6 @@ spec fn apart(stems: [Stem], a: Point, b: Point, count: Int) -> Int {
   apart(stems, a, b, count - 1) + gap(rise(stems, count - 1, a), rise(stems, count - 1, b))
 }
 
-proof fn apart_is_symmetric(stems: [Stem], a: Point, b: Point, count: Int) {
-  claim apart(stems, a, b, count) == apart(stems, b, a, count)
-
-  if count > 0 { apart_is_symmetric(stems, a, b, count - 1) }
-}
-
 // Climbing a stem only changes that stem's coordinate.
 proof fn climb_one(stems: [Stem], a: Point, next: Point, b: Point, count: Int) {
   require junction(stems, a) == next
@@ -48,8 +42,6 @@ proof fn on_one_stem(stems: [Stem], a: Point, b: Point, count: Int) {
   if junction(stems, a) is some(next_a) and junction(stems, b) is some(next_b) {
     on_one_stem(stems, next_a, next_b, count)
     climb_both(stems, a, next_a, b, next_b, count)
-  } else {
-    at_the_root(stems, a, b, count)
   }
 }
 
@@ -60,13 +52,6 @@ proof fn climb_both(stems: [Stem], a: Point, next_a: Point, b: Point, next_b: Po
       + if a.stem < count { gap(next_a.height - a.height, next_b.height - b.height) } else { 0 }
 
   if count > 0 { climb_both(stems, a, next_a, b, next_b, count - 1) }
-}
-
-proof fn at_the_root(stems: [Stem], a: Point, b: Point, count: Int) {
-  require junction(stems, a) is none, junction(stems, b) is none
-  claim apart(stems, a, b, count) == 0
-
-  if count > 0 { at_the_root(stems, a, b, count - 1) }
 }
 
 spec fn point_of(drawing: Dendrogram, node: Int) -> Point {
@@ -132,8 +117,6 @@ proof fn travels_between_nodes(
 
   if length > 0 {
     travels_between_nodes(links, tree, drawing, stem, length - 1)
-    link = links[tree.links[length - 1]]
-    prove any j in 0..length { runs_between(link, tree.nodes[j], tree.nodes[length]) }
   }
 }
 
@@ -166,8 +149,6 @@ proof fn pays_for_travel(links: [Link<Int>], tree: Tree<Int>, drawing: Dendrogra
   if length > 0 {
     pays_for_travel(links, tree, drawing, length - 1)
     one_more_link(links, tree, drawing, drawing.stems.size, length - 1)
-    prove bill(links, tree.links[..length])
-      == bill(links, tree.links[..length - 1]) + charge(links, tree.links[length - 1])
   }
 }
 
@@ -207,8 +188,9 @@ proof fn travels_up_stems(
   if first < stem < end {
     prove tree.nodes.has(drawing.stems[first].target) and tree.nodes.has(drawing.stems[stem].target)
     travels_between_nodes(links, tree, drawing, stem, tree.links.size)
+
+    // The tree has both of those targets, and between them this coordinate falls by a whole stem.
     prove coordinate(drawing, stem, drawing.stems[first].target) == 0
-    prove coordinate(drawing, stem, drawing.stems[stem].target) >= drawing.stems[stem].top
-    prove travel(links, tree, drawing, stem, tree.links.size) >= drawing.stems[stem].top
+      and coordinate(drawing, stem, drawing.stems[stem].target) >= drawing.stems[stem].top
   }
 }

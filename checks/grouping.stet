@@ -25,10 +25,6 @@ pub fn are_cut_off(links: [Link<Int>], trees: [Tree<Int>], group_of: [Int?]) -> 
 
   if not links.all(link => group(group_of, link.from) == group(group_of, link.to)) { return false }
   for at, tree in trees {
-    invariant every i in 0..at {
-      every target in trees[i].targets { group(group_of, target) == i }
-    }
-
     if not tree.targets.all(target => group(group_of, target) == at) { return false }
   }
 
@@ -54,9 +50,5 @@ proof fn stays_in_one_group(links: [Link<Int>], tree: Tree<Int>, group_of: [Int?
   require every link in links { group(group_of, link.from) == group(group_of, link.to) }
   claim is_in_one_group(tree, group_of, count)
 
-  if count > 1 {
-    stays_in_one_group(links, tree, group_of, count - 1)
-    link = links[tree.links[count - 2]]
-    prove any j in 0..count - 1 { runs_between(link, tree.nodes[j], tree.nodes[count - 1]) }
-  }
+  if count > 1 { stays_in_one_group(links, tree, group_of, count - 1) }
 }

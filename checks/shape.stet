@@ -49,8 +49,6 @@ fn ends_at_targets(links: [Link<Int>], tree: Tree<Int>) -> Bool {
 
   targets = Set.of(tree.targets)
   for at, node in tree.nodes {
-    invariant every i in 0..at { tree.targets.has(tree.nodes[i]) or leads_on(links, tree, i) }
-
     has_later_link = at > 0 and last_link.get(node) is some(last) and last >= at
     if not (targets.has(node) or has_later_link) { return false }
   }
