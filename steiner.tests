@@ -83,3 +83,47 @@ test "nodes can have names, and a name that no link has is a group by itself" {
   :separate(trees) = connect_named(links, ["staff", "items"]) else panic("joined")
   expect trees.map(group => group.nodes) == [["staff"], ["items"]]
 }
+
+// Joining nearby targets links each `side` to `left` for 12, and a swap moves it to `middle` for 9.
+// The dear link from `spare` to `right` keeps the row from being simplified away.
+fn row_of_detours(count: Int) -> (List<Link<Int>>, List<Int>) {
+  var links = List<Link<Int>>(), targets: List<Int> = [0]
+  for at in 0..count {
+    (left, middle, side, spare, right) = (4 * at, 4 * at + 1, 4 * at + 2, 4 * at + 3, 4 * at + 4)
+    links.extend([link(left, middle, 5), link(middle, right, 5), link(side, middle, 9)])
+    links.extend([link(side, spare, 6), link(spare, left, 6), link(spare, right, 20)])
+    targets.extend([side, right])
+  }
+
+  (links, targets)
+}
+
+test "a tree that isn't exact has its paths swapped, unless the options say not to" {
+  (links, targets) = row_of_detours(6)
+  (options, cost_of_each) = each(
+    (Options { exact_steps: 0 }, 19),
+    (Options { exact_steps: 0, swap_rounds: 1 }, 19),
+    (Options { exact_steps: 0, swap_rounds: 0 }, 22),
+  )
+
+  for plan in [connect(25, links, targets, options), connect_named(links, targets, options)] {
+    expect plan.trees().map(tree => (tree.cost, tree.is_exact)) == [(6 * cost_of_each, false)]
+  }
+}
+
+test "the caller's budget decides whether named nodes get an exact tree" {
+  (exact_steps, is_exact) = each((0, false), (1_000_000, true))
+  links =
+    wheel(6).map(link => Link<Text> { from: "n{link.from}", to: "n{link.to}", cost: link.cost })
+  targets = List.filled_by(6, node => "n{node}")
+  expect connect_named(links, targets, Options { exact_steps }).trees().map(tree => tree.is_exact)
+    == [is_exact]
+}
+
+test "named links with bad costs are refused, unless they're built" {
+  dear = Link<Text> { from: "a", to: "b", cost: max_total_cost }
+  other = Link<Text> { from: "c", to: "d", cost: 1 }
+  expect connect_named([dear, other], ["a", "b"]) fails :costs_too_large
+  expect connect_named([dear, Link { ..other, cost: -1 }], ["a", "b"]) fails :negative_cost(1)
+  expect connect_named([dear, Link { ..other, cost: each(-1, 1), is_built: true }], ["a"]) succeeds
+}

@@ -39,6 +39,18 @@ pub fn random_instance(seed: Int, max_nodes: Int, max_targets: Int, least_cost: 
   sample(node_count, edges, rng.sample(nodes, 1 + rng.below(min(node_count, max_targets))))
 }
 
+// A square grid, which leaves little to simplify.
+pub fn grid_instance(seed: Int, side: Int, target_count: Int) -> Instance {
+  var rng = random.new(seed), edges = List<(Int, Int, Int)>()
+  nodes = List.filled_by(side * side, node => node)
+  for node in nodes {
+    if (node + 1) % side != 0 { edges.push((node, node + 1, 10 + rng.below(10))) }
+    if node + side < nodes.size { edges.push((node, node + side, 10 + rng.below(10))) }
+  }
+
+  sample(nodes.size, edges, rng.sample(nodes, target_count))
+}
+
 // The distance between each two nodes, by Floyd and Warshall's algorithm.
 pub fn all_distances(instance: Instance) -> List<List<Int>> {
   count = instance.node_count
