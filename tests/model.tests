@@ -2,6 +2,8 @@
 
 import random
 import steiner { Link, Options, Plan }
+import ./puzzles { fault_in, random_puzzle }
+import ./reference
 
 fn cost_of(links: [Link<Int>]) -> Int {
   links.sum(link => if link.is_built { 0 } else { link.cost })
@@ -89,7 +91,7 @@ test "a larger graph gets trees of the right shape" (seed: Int) {
   expect_shape(links, targets, steiner.connect(40, links, targets))
 }
 
-// These graphs are too large for `optimum`, so the exact method stands in for it.
+// These graphs are too large for `optimum`, so the reference stands in for it.
 test "with no budget, a few targets are still exact, and many are within twice the best" (
   seed: Int,
 ) {
@@ -101,6 +103,7 @@ test "with no budget, a few targets are still exact, and many are within twice t
   exact_trees = steiner.connect(30, links, targets).trees()
   for at, tree in plan.trees() {
     best = exact_trees[at]
+    expect best.cost == reference.optimum(30, links, tree.targets)
     expect best.is_exact and best.cost <= tree.cost <= 2 * best.cost
     expect if tree.is_exact { tree.cost == best.cost } else { tree.targets.size > 5 }
   }
@@ -112,4 +115,19 @@ test "named nodes get what the spec promises" (seed: Int) {
     .map(link => Link { ..link, from: link.from * -1000, to: link.to * -1000 })
   targets = List.filled_by(1 + rng.below(5), _ => rng.below(8) * -1000)
   expect_best(links, targets, steiner.connect_named(links, targets))
+}
+
+test "both of the reference's methods agree with trying every set of links" (seed: Int) {
+  var rng = random.new(seed)
+  links = random_links(edit rng, 7, 10)
+  reached = reached_from(0, links)
+  targets = rng.sample(reached, 1 + rng.below(reached.size))
+  best = optimum([], links, targets)
+  expect reference.by_sets_of_targets(7, links, targets) == best
+  expect reference.by_sets_of_others(7, links, targets) == best
+}
+
+// test/sweep.stet does the same for many more graphs, and larger ones.
+test "graphs of several shapes cost what the reference says" (seed: Int) {
+  expect fault_in(random_puzzle(seed, 20, 7)) == none
 }
