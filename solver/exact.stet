@@ -5,6 +5,13 @@
 // of two smaller sets, or reaches it by an edge from a neighbor's tree. An entry that can't be part
 // of the best whole tree may be left too high.
 
+part proofs/table
+
+import ../checks/joining {
+  Rival, across, all_but, are_linked, can_join, carries_along, cost_of, costs_something, join_both,
+  join_ends, join_fewer, join_one, joined_by, joins, label, links_its_ends, meets, saves_its_cost,
+  stands_alone,
+}
 import ./instance { Edge, Instance, flags }
 import ./paths { Network }
 
@@ -26,46 +33,133 @@ pub fn fits(instance: Instance, max_steps: Int) -> Bool {
   true
 }
 
-pub fn best_tree(instance: Instance, network: Network) -> List<Edge> {
+// A tree, and a cost that no tree is below.
+pub data Best { edges: List<Edge>, floor: Int }
+
+pub fn best_tree(instance: Instance, network: Network) -> Best {
   // Tracing a tree back could go round in circles on free edges.
   require instance.edges.all(edge => edge.cost > 0)
+  claim every budget: Int {
+    if can_join(instance.edges, instance.targets, budget) { result.floor <= budget }
+  }
 
   root = instance.targets[0]
-  others = instance.targets[1..]
-  var table: List<List<Int>> = [List.filled(network.node_count, 0)]
-  for set in 1..1 << others.size {
-    var row = cheapest_forks(table, set, network.node_count)
-    if set.count_ones() == 1 { row[others[set.trailing_zeros()]] = 0 }
-    var outside: List<Int> = [root]
-    for bit, target in others {
-      if (set >> bit) & 1 == 0 { outside.push(target) }
+  var table: List<List<Int>> = [List.filled(instance.node_count, 0)]
+  for set in 1..1 << (instance.targets.size - 1) {
+    invariant table.size == set and are_right(instance, table)
+    invariant every cost in table[0] { cost == 0 }
+
+    table.push(next_row(instance, network, table))
+  }
+
+  floor = min(table[table.size - 1][root], no_tree)
+  prove every budget: Int {
+    if can_join(instance.edges, instance.targets, budget) { floor <= budget }
+  } by {
+    costs_something(instance.edges, instance.targets, budget)
+    if table.size > 1 and budget < no_tree { last_row_is_least(instance, table, budget) }
+  }
+
+  Best { edges: instance.tree_over(trace_back(table, network, root)), floor }
+}
+
+fn next_row(instance: Instance, network: Network, table: [List<Int>]) -> List<Int> {
+  proved require is_next(instance, table)
+  claim is_right(instance, table.size, result)
+
+  set = table.size
+  var starts = cheapest_forks(table, set, instance.node_count)
+  spec forks = starts
+  var outside: List<Int> = [instance.targets[0]]
+  for bit, target in instance.targets[1..] {
+    invariant every node in outside { outside_of(instance, set).has(node) }
+    invariant starts.size == forks.size
+    invariant every node in 0..starts.size {
+      starts[node]
+        == if any at in 0..bit { set == only(at) and instance.targets[at + 1] == node } {
+          0
+        } else {
+          forks[node]
+        }
     }
 
-    extend_by_paths(network, edit row, outside)
-    table.push(row)
+    if set == 1 << bit { starts[target] = 0 }
+    if (set >> bit) & 1 == 0 { outside.push(target) }
   }
 
-  instance.tree_over(trace_back(table, network, root))
+  var row = starts
+  extend_by_paths(network, edit row, outside)
+
+  // The search isn't proved, so its answer is checked.
+  limit = outside.map(target => row[target]).min() else panic("the root is outside every set")
+  proof starts_are_right(instance, table, forks, starts)
+  if not is_settled(instance.edges, starts, row, limit) { panic("a search ended too soon") }
+  proof row_is_right(instance, set, starts, row, limit)
+  row
 }
 
-// Visits one side of each way to cut a set in two. It's always the side without the lowest member.
-fn each_part(set: Int, visit: fn(Int)) {
-  rest = set & (set - 1)
-  var part = rest
-  while part != 0 {
-    visit(part)
-    part = (part - 1) & rest
+// Whether each entry is the least of its start and its neighbors' offers. It may be higher if those
+// are all over the limit.
+fn is_settled(edges: [Edge], starts: [Int], row: [Int], limit: Int) -> Bool {
+  claim if result { has_settled(edges, starts, row, limit) }
+
+  if row.size != starts.size { return false }
+  var least = copy starts
+  for at, edge in edges {
+    invariant least.size == row.size
+    invariant every node in 0..row.size {
+      least[node] <= starts[node]
+        and (least[node] == starts[node] or is_offered(edges, row, node, least[node]))
+    }
+
+    invariant every done in edges[..at] {
+      0 <= done.a < row.size
+        and 0 <= done.b < row.size
+        and least[done.a] <= row[done.b] + done.cost
+        and least[done.b] <= row[done.a] + done.cost
+    }
+
+    least[edge.a] = min(least[edge.a], row[edge.b] + edge.cost)
+    least[edge.b] = min(least[edge.b], row[edge.a] + edge.cost)
   }
+
+  for node, cost in row {
+    if not (0 <= least[node] <= cost and (least[node] == cost or least[node] > limit)) {
+      return false
+    }
+  }
+
+  true
 }
+
+// One side of each way to cut a set in two is a part of this. It's the set without its lowest
+// member.
+fn first_part(set: Int) -> Int { set & (set - 1) }
+
+// The parts come in falling order, and end with 0.
+fn next_part(set: Int, part: Int) -> Int { (part - 1) & first_part(set) }
 
 fn cheapest_forks(table: [List<Int>], set: Int, node_count: Int) -> List<Int> {
-  var row = List.filled(node_count, no_tree)
-  each_part(set, part => lower_to_sums(edit row, table[part], table[set ^ part]))
+  proved require set == table.size, set > 0, every row in table { row.size == node_count }
+  claim result.size == node_count
+  claim every node in 0..node_count { is_cheapest_fork(table, node, result[node], 0) }
+
+  var row = List.filled(node_count, no_tree), part = first_part(set)
+  while part != 0 {
+    invariant row.size == node_count and 0 <= part < set and part & first_part(set) == part
+    invariant every node in 0..node_count { is_cheapest_fork(table, node, row[node], part) }
+
+    proof skips_no_part(set, part)
+    lower_to_sums(edit row, table[part], table[set ^ part])
+    part = next_part(set, part)
+  }
+
   row
 }
 
 simd fn lower_to_sums(edit row: [Int], left: [Int], right: [Int]) {
   require left.size == row.size, right.size == row.size
+  claim every node in 0..row.size { row[node] == min((old row)[node], left[node] + right[node]) }
 
   for node in 0..row.size { row[node] = min(row[node], left[node] + right[node]) }
 }
@@ -104,8 +198,12 @@ fn trace_back(table: [List<Int>], network: Network, root: Int) -> List<Int> {
         is some(arc) {
       pending.push((set, arc.to))
     } else {
-      var fork: Int? = none
-      each_part(set, part => if table[part][node] + table[set ^ part][node] == cost { fork = part })
+      var fork: Int? = none, tried = first_part(set)
+      while tried != 0 {
+        if table[tried][node] + table[set ^ tried][node] == cost { fork = tried }
+        tried = next_part(set, tried)
+      }
+
       part = fork else panic("a cost comes from an edge or a fork")
       pending.extend([(part, node), (set ^ part, node)])
     }

@@ -29,7 +29,7 @@ pub fn solve(original: Instance, options: Options) -> Solution {
   is_exact =
     instance.targets.size <= always_exact_targets or exact.fits(instance, options.exact_steps)
   tree = if is_exact {
-    exact.best_tree(instance, network)
+    exact.best_tree(instance, network).edges
   } else {
     swap.improve(instance, network, join_nearby(instance, network), options.swap_rounds)
   }
