@@ -4,7 +4,7 @@
 // Each step of the exact solver claims that if a rival could join the targets for some budget
 // before the step, one still can after it. The last step finds the least budget that will do.
 
-import ../solver/instance { Edge }
+import ../solver/instance { Edge, Instance }
 
 // Gives two nodes the same label just if these edges connect them.
 pub spec fn label(edges: [Edge], node: Int) -> Int {
@@ -22,7 +22,7 @@ pub spec fn cost_of(edges: [Edge]) -> Int { edges.sum(edge => edge.cost) }
 pub spec data Rival { edges: [Edge] }
 
 pub spec fn joins(rival: Rival, edges: [Edge], nodes: [Int], budget: Int) -> Bool {
-  (every edge in rival.edges { edges.has(edge) and edge.cost >= 0 })
+  (every edge in rival.edges { edges.has(edge) })
     and cost_of(rival.edges) <= budget
     and every a in nodes {
       every b in nodes { are_linked(rival.edges, a, b) }
@@ -82,7 +82,7 @@ pub proof fn join_one(edges: [Edge], nodes: [Int], budget: Int) {
 }
 
 pub proof fn join_ends(edges: [Edge], edge: Edge) {
-  require edges.has(edge), edge.cost >= 0
+  require edges.has(edge)
   claim can_join(edges, [edge.a, edge.b], edge.cost)
 
   links_its_ends([edge])
@@ -143,7 +143,6 @@ pub spec fn all_but(edges: [Edge], gone: Edge) -> [Edge] {
 }
 
 pub proof fn saves_its_cost(edges: [Edge], gone: Edge) {
-  require every edge in edges { edge.cost >= 0 }
   claim cost_of(all_but(edges, gone))
     <= cost_of(edges) - if edges.has(gone) { gone.cost } else { 0 }
 
@@ -156,4 +155,75 @@ pub proof fn stands_alone(edges: [Edge], node: Int, other: Int) {
   claim not are_linked(edges, node, other)
 
   carries_along(edges, each => if each == node { 1 } else { 0 }, [node, other])
+}
+
+// Whatever it cost to join the targets before a step, it costs less by `saving` after it.
+pub spec fn is_easier_by(before: Instance, after: Instance, saving: Int) -> Bool {
+  every budget: Int {
+    if can_join(before.edges, before.targets, budget) {
+      can_join(after.edges, after.targets, budget - saving)
+    }
+  }
+}
+
+pub spec fn is_no_harder(before: Instance, after: Instance) -> Bool {
+  is_easier_by(before, after, 0)
+}
+
+pub spec fn is_way(edge: Edge, a: Int, b: Int, cost: Int) -> Bool {
+  edge.cost <= cost and ((edge.a == a and edge.b == b) or (edge.a == b and edge.b == a))
+}
+
+// A rival needn't pay more than this to get from a to b.
+pub spec fn has_way(edges: [Edge], a: Int, b: Int, cost: Int) -> Bool {
+  a == b or any edge in edges { is_way(edge, a, b, cost) }
+}
+
+// The edges that stand for these ones, once each node has moved to its place.
+spec fn images(chosen: [Edge], after: [Edge], place: fn(Int) -> Int) -> [Edge] {
+  last = chosen.last() else return []
+  earlier = images(chosen[..chosen.size - 1], after, place)
+  way = after.first_where(edge => is_way(edge, place(last.a), place(last.b), last.cost))
+    else return earlier
+  earlier + [way]
+}
+
+proof fn images_stand_in(chosen: [Edge], after: [Edge], place: fn(Int) -> Int) {
+  require every edge in chosen { has_way(after, place(edge.a), place(edge.b), edge.cost) }
+
+  spec found = images(chosen, after, place)
+  claim cost_of(found) <= cost_of(chosen) and every edge in found { after.has(edge) }
+  claim every edge in chosen { has_way(found, place(edge.a), place(edge.b), edge.cost) }
+
+  if chosen.size > 0 { images_stand_in(chosen[..chosen.size - 1], after, place) }
+}
+
+// Nodes can be renumbered or merged in any way at all, as long as each edge still has a way.
+pub proof fn join_images(
+  before: [Edge],
+  nodes: [Int],
+  after: [Edge],
+  new_nodes: [Int],
+  place: fn(Int) -> Int,
+) {
+  require every edge in before { has_way(after, place(edge.a), place(edge.b), edge.cost) }
+  require every new_node in new_nodes {
+    any node in nodes { place(node) == new_node }
+  }
+
+  claim every budget: Int {
+    if can_join(before, nodes, budget) { can_join(after, new_nodes, budget) }
+  }
+
+  prove every budget: Int {
+    every rival: Rival {
+      if joins(rival, before, nodes, budget) { can_join(after, new_nodes, budget) }
+    }
+  } by {
+    found = images(rival.edges, after, place)
+    images_stand_in(rival.edges, after, place)
+    links_its_ends(found)
+    carries_along(rival.edges, node => label(found, place(node)), nodes)
+    joined_by(found, after, new_nodes, budget)
+  }
 }

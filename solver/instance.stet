@@ -2,8 +2,10 @@
 
 import graph { UnionFind }
 
+pub type Cost = Int where it >= 0
+
 // An undirected edge. `id` says what it stands for, and is kept when nodes are renumbered.
-pub data Edge { a: Int, b: Int, cost: Int, id: Int }
+pub data Edge { a: Int, b: Int, cost: Cost, id: Int }
 
 pub fn Edge.other_end(self, node: Int) -> Int {
   if node == @a { @b } else { @a }

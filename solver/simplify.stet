@@ -2,7 +2,8 @@
 // the paths between targets that nearby.stet relies on cost more in all.
 
 import graph { UnionFind }
-import ./instance { Edge, Instance, flags, meetings, without_dead_ends }
+import ../checks/joining { can_join, costs_something, has_way, is_no_harder, join_images, join_one }
+import ./instance { Edge, Instance, flags, meetings, peel, without_dead_ends }
 import ./nearby { spanning_bridges }
 import ./paths { Network }
 
@@ -61,13 +62,25 @@ fn drop_far_edges(edit instance: Instance) {
 // along a graph, so going on while anything at all changes could take quadratic time.
 fn Simplified.run_round(edit self) -> Bool {
   (edge_count, target_count) = (@instance.edges.size, @instance.targets.size)
-  @instance.edges = without_dead_ends(@instance.node_count, @instance.edges, @instance.targets)
+  fold_dead_ends(edit @instance)
   @join_chains()
   @contract(forced_edges(@instance))
   has_shrunk(edge_count, @instance.edges.size) or has_shrunk(target_count, @instance.targets.size)
 }
 
 fn has_shrunk(before: Int, after: Int) -> Bool { after < before - before / 16 }
+
+// Merges each dead end into the node that it hangs from.
+fn fold_dead_ends(edit instance: Instance) {
+  claim is_no_harder(old instance, instance)
+
+  var places = List.filled_by(instance.node_count, node => node)
+  for step in reverse peel(instance.node_count, instance.edges, instance.targets) {
+    places[step.leaf] = places[instance.edges[step.edge].other_end(step.leaf)]
+  }
+
+  move_nodes(edit instance, places)
+}
 
 // Replaces each path through nodes that have two edges, and aren't targets, with a single edge.
 fn Simplified.join_chains(edit self) {
@@ -117,24 +130,63 @@ fn forced_edges(instance: Instance) -> List<Edge> {
 
 // Puts these edges in the tree, and merges the ends of each into one node.
 fn Simplified.contract(edit self, edges: [Edge]) {
+  claim is_no_harder(old @instance, @instance)
+
   var merged = UnionFind.new()
   for edge in edges {
     if merged.union(edge.a, edge.b) { @forced.push(edge.id) }
   }
 
-  for edit edge in @instance.edges {
-    (edge.a, edge.b) = (merged.find(edge.a), merged.find(edge.b))
-  }
-
-  @instance.targets = Set.of(@instance.targets.map(target => merged.find(target))).keys()
-  if @instance.targets.size == 1 { @instance.edges.clear() }
-  drop_duplicates(edit @instance.edges)
+  move_nodes(edit @instance, merged.labels(@instance.node_count).map(root => Int(root)))
+  drop_duplicates(edit @instance)
   renumber(edit @instance)
 }
 
-// Drops each edge from a node to itself, and all but the cheapest between any two nodes.
-fn drop_duplicates(edit edges: List<Edge>) {
-  edges.retain(edge => edge.a != edge.b)
+// Gives each node a new number, and drops the edges that then lead from a node to itself. No choice
+// of numbers can make the targets harder to join, so the code that chooses them needs no proof.
+fn move_nodes(edit instance: Instance, places: [Int]) {
+  claim is_no_harder(old instance, instance)
+
+  spec before = instance
+  for edit edge in instance.edges { (edge.a, edge.b) = (places[edge.a], places[edge.b]) }
+  for edit target in instance.targets { target = places[target] }
+  prove every at, edge in before.edges {
+    instance.edges[at] == Edge { ..edge, a: place(places, edge.a), b: place(places, edge.b) }
+  }
+
+  instance.edges.retain(edge => edge.a != edge.b)
+  proof join_images(
+    before.edges,
+    before.targets,
+    instance.edges,
+    instance.targets,
+    node => place(places, node),
+  )
+}
+
+spec fn place(places: [Int], node: Int) -> Int { places.get(node) else 0 }
+
+// Drops each repeat of a target, and all but the cheapest edge between any two nodes. A lone target
+// needs no edges.
+fn drop_duplicates(edit instance: Instance) {
+  claim is_no_harder(old instance, instance)
+
+  spec before = instance
+  instance.targets = Set.of(instance.targets).keys()
+  if instance.targets.size == 1 {
+    instance.edges.clear()
+    spec lone = instance.targets[0]
+    proof join_images(before.edges, before.targets, [], instance.targets, _ => lone)
+    return
+  }
+
+  keep_cheapest(edit instance.edges)
+  proof join_images(before.edges, before.targets, instance.edges, instance.targets, node => node)
+}
+
+fn keep_cheapest(edit edges: List<Edge>) {
+  claim every edge in old edges { has_way(edges, edge.a, edge.b, edge.cost) }
+
   for edit edge in edges {
     (edge.a, edge.b) = (min(edge.a, edge.b), max(edge.a, edge.b))
   }
@@ -145,6 +197,8 @@ fn drop_duplicates(edit edges: List<Edge>) {
 
 // Drops the nodes that have no edge and aren't targets.
 fn renumber(edit instance: Instance) {
+  claim is_no_harder(old instance, instance)
+
   var is_used = flags(instance.node_count, instance.targets)
   for edge in instance.edges { (is_used[edge.a], is_used[edge.b]) = (true, true) }
 
@@ -154,7 +208,6 @@ fn renumber(edit instance: Instance) {
     count += Int(is_kept)
   }
 
-  for edit edge in instance.edges { (edge.a, edge.b) = (renumbered[edge.a], renumbered[edge.b]) }
-  for edit target in instance.targets { target = renumbered[target] }
+  move_nodes(edit instance, renumbered)
   instance.node_count = count
 }

@@ -379,7 +379,7 @@ proof fn piece_joins(
   nodes: [Int],
   hub: Int,
 ) {
-  require every edge in edges { all.has(edge) and edge.cost >= 0 }
+  require every edge in edges { all.has(edge) }
   require every each in nodes {
     are_linked(edges, each, hub) and are_linked(edges, each, node) == is_connected
   }
@@ -430,7 +430,7 @@ proof fn falls_in_two(edges: [Edge], cut: Edge, nodes: [Int], top: Int) {
 }
 
 proof fn go_along(edges: [Edge], nodes: [Int], edge: Edge, node: Int, cost: Int, budget: Int) {
-  require edges.has(edge), edge.cost >= 0, cost + edge.cost <= budget, meets(edge, node)
+  require edges.has(edge), cost + edge.cost <= budget, meets(edge, node)
   require can_join(edges, nodes + [across(edge, node)], cost)
   claim can_join(edges, nodes + [node], budget)
 
