@@ -1,8 +1,13 @@
 // Shrinks an instance by the choices that are obvious. None of them changes the optimum, or makes
 // the paths between targets that nearby.stet relies on cost more in all.
 
+part proofs/far
+
 import graph { UnionFind }
-import ../checks/joining { can_join, costs_something, has_way, is_no_harder, join_images, join_one }
+import ../checks/joining {
+  Rival, carries_along, cost_of, joined_by, joins, label, links_its_ends, can_join, costs_something,
+  has_way, is_no_harder, join_images, join_one,
+}
 import ./instance { Edge, Instance, flags, meetings, peel, without_dead_ends }
 import ./nearby { spanning_bridges }
 import ./paths { Network }
@@ -22,7 +27,7 @@ pub fn simplify(original: Instance) -> Simplified {
     forced: [],
   }
 
-  drop_far_edges(edit simplified.instance)
+  _ = drop_far_edges(edit simplified.instance)
   simplified.contract(simplified.instance.edges.filter(edge => edge.cost == 0))
   while simplified.run_round() {}
   simplified
@@ -49,13 +54,28 @@ fn Simplified.unpacked(self, tree: [Edge]) -> List<Edge> {
 
 // Each node of a best tree is on a path between two targets, and so is within half the tree's cost
 // of one. Dropping the rest leaves a small problem if the targets are in one corner of a large
-// graph.
-fn drop_far_edges(edit instance: Instance) {
+// graph. Returns the cost of a tree that's known.
+fn drop_far_edges(edit instance: Instance) -> Int {
+  claim is_no_harder_up_to(old instance, instance, result)
+
   regions = Network(instance.node_count, instance.edges).regions(instance.targets)
   known_cost = spanning_bridges(regions, instance.edges).sum(bridge => bridge.length)
+  if not is_never_too_far(instance, regions.distance) { panic("a search missed a shorter path") }
+
+  spec before = instance
   instance.edges.retain(
     edge => max(regions.distance[edge.a], regions.distance[edge.b]) <= known_cost / 2
   )
+  proof stays_near(before, instance, regions.distance, known_cost)
+  known_cost
+}
+
+// Whether no node could be nearer to a target than its distance says.
+fn is_never_too_far(instance: Instance, distance: [Int]) -> Bool {
+  claim if result { rises_slowly(instance, distance) }
+
+  instance.targets.all(target => distance[target] == 0)
+    and instance.edges.all(edge => (distance[edge.a] - distance[edge.b]).abs() <= edge.cost)
 }
 
 // Returns whether another round is worthwhile. One choice can open the way for just one more, all

@@ -48,3 +48,15 @@ test "the part of a graph that's far from every target is dropped" {
   strip = nodes.flat_map(node => [(node, node + 1, 2), (node, node + 2, 3), (node, node + 3, 4)])
   expect simplify(sample(200, strip, [100, 105])).instance.node_count <= 10
 }
+
+// Node 0 is the target, on a line whose edges cost 2 and 3.
+fn passes_as_distances(distance: [Int]) -> Bool {
+  is_never_too_far(sample(3, [(0, 1, 2), (2, 1, 3)], [0]), distance)
+}
+
+test passes_as_distances {
+  [0, 2, 5] => true
+  [0, 3, 5] => false
+  [0, 2, 6] => false
+  [1, 3, 6] => false
+}
