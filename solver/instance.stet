@@ -18,6 +18,9 @@ pub data Instance { node_count: Int, edges: List<Edge>, targets: List<Int> }
 
 // Returns a flag for each node, which is set for those in `nodes`.
 pub fn flags(node_count: Int, nodes: [Int]) -> List<Bool> {
+  claim result.size == node_count
+    and every node in 0..node_count { result[node] == nodes.has(node) }
+
   var is_set = List.filled(node_count, false)
   for node in nodes { is_set[node] = true }
   is_set
@@ -40,8 +43,14 @@ pub fn Instance.tree_over(self, nodes: [Int]) -> List<Edge> {
 pub data Meeting { degree: Int = 0, edge_xor: Int = 0 }
 
 pub fn meetings(node_count: Int, edges: [Edge]) -> List<Meeting> {
+  claim result.size == node_count
+  claim every node in 0..node_count { is_meeting(edges, edges.size, node, result[node]) }
+
   var at = List.filled(node_count, Meeting {})
   for position, edge in edges {
+    invariant at.size == node_count
+    invariant every node in 0..node_count { is_meeting(edges, position, node, at[node]) }
+
     for node in [edge.a, edge.b] {
       at[node].degree += 1
       at[node].edge_xor ^= position
@@ -49,6 +58,39 @@ pub fn meetings(node_count: Int, edges: [Edge]) -> List<Meeting> {
   }
 
   at
+}
+
+// The positions of the first `count` edges that meet a node. A loop is listed twice.
+pub spec fn positions_at(edges: [Edge], count: Int, node: Int) -> [Int] {
+  claim every at in result {
+    0 <= at < count and at < edges.size and (edges[at].a == node or edges[at].b == node)
+  }
+
+  claim if count <= edges.size {
+    every at in 0..count {
+      if edges[at].a == node or edges[at].b == node { result.has(at) }
+    }
+  }
+
+  claim if result.size == 2 and result[0] != result[1] {
+    every at in result { edges[at].a != edges[at].b }
+  }
+
+  claim if result.size == 2 and result[0] == result[1] { edges[result[0]].a == edges[result[0]].b }
+  claim if result.size == 1 { edges[result[0]].a != edges[result[0]].b }
+
+  last = edges.get(count - 1) else return []
+  positions_at(edges, count - 1, node)
+    + (if last.a == node { [count - 1] } else { [] })
+    + (if last.b == node { [count - 1] } else { [] })
+}
+
+pub spec fn is_meeting(edges: [Edge], count: Int, node: Int, meeting: Meeting) -> Bool {
+  found = positions_at(edges, count, node)
+  meeting.degree == found.size
+    and (found.size != 0 or meeting.edge_xor == 0)
+    and (found.size != 1 or meeting.edge_xor == found[0])
+    and (found.size != 2 or meeting.edge_xor == found[0] ^ found[1])
 }
 
 // A leaf, and the position of the edge that it hung from.

@@ -1,14 +1,16 @@
 // Shrinks an instance by the choices that are obvious. None of them changes the optimum, or makes
 // the paths between targets that nearby.stet relies on cost more in all.
 
-part proofs/far
+part proofs/chains, proofs/far
 
 import graph { UnionFind }
 import ../checks/joining {
-  Rival, carries_along, cost_of, joined_by, joins, label, links_its_ends, can_join, costs_something,
-  has_way, is_no_harder, join_images, join_one,
+  across, all_but, meets, saves_its_cost, Rival, carries_along, cost_of, joined_by, joins, label,
+  links_its_ends, can_join, costs_something, has_way, is_no_harder, join_images, join_one,
 }
-import ./instance { Edge, Instance, flags, meetings, peel, without_dead_ends }
+import ./instance {
+  Edge, Instance, Meeting, flags, is_meeting, meetings, positions_at, peel, without_dead_ends,
+}
 import ./nearby { spanning_bridges }
 import ./paths { Network }
 
@@ -104,26 +106,55 @@ fn fold_dead_ends(edit instance: Instance) {
 
 // Replaces each path through nodes that have two edges, and aren't targets, with a single edge.
 fn Simplified.join_chains(edit self) {
+  claim is_no_harder(old @instance, @instance)
+
+  spec before = @instance
   edges = @instance.edges.take()
   at = meetings(@instance.node_count, edges)
   is_target = flags(@instance.node_count, @instance.targets)
   is_inner = List.filled_by(at.size, node => at[node].degree == 2 and not is_target[node])
   var is_used = List.filled(edges.size, false)
+  prove are_inner(before, at, is_inner)
+  proof begin_walks(before, is_used)
   for first, edge in edges {
+    invariant @instance.targets == before.targets and is_used.size == edges.size
+    invariant every done in @instance.edges {
+      not flag(is_inner, done.a) and not flag(is_inner, done.b)
+    }
+
+    invariant stand_in(before, @instance.edges + unused(edges, is_used))
+
     if is_used[first] or (is_inner[edge.a] and is_inner[edge.b]) { continue }
     var chain = if is_inner[edge.a] { Edge { ..edge, a: edge.b, b: edge.a } } else { edge }
     var last = first
+    proof begin_chain(before, @instance.edges, is_used, first, chain)
+    is_used[first] = true
     while is_inner[chain.b] {
-      last ^= at[chain.b].edge_xor
-      is_used[last] = true
-      @routes.push(:chain(chain.id, edges[last].id))
-      chain.b = edges[last].other_end(chain.b)
-      chain.cost += edges[last].cost
-      chain.id = @routes.size - 1
+      invariant is_used.size == edges.size and 0 <= last < edges.size and is_used[last]
+      invariant not flag(is_inner, chain.a) and meets(edges[last], chain.b)
+      invariant edges[last].a != edges[last].b or not flag(is_inner, chain.b)
+      invariant stand_in(before, @instance.edges + [chain] + unused(edges, is_used))
+
+      next = last ^ at[chain.b].edge_xor
+      @routes.push(:chain(chain.id, edges[next].id))
+      longer = Edge {
+        a: chain.a,
+        b: edges[next].other_end(chain.b),
+        cost: chain.cost + edges[next].cost,
+        id: @routes.size - 1,
+      }
+
+      proof passes_through(edges, chain.b, at[chain.b], last)
+      proof extend_chain(before, @instance.edges, is_used, chain, next, longer)
+      is_used[next] = true
+      (chain, last) = (longer, next)
     }
 
     @instance.edges.push(chain)
   }
+
+  if is_used.has(false) { panic("an instance is connected, so each chain has an end") }
+  prove unused(edges, is_used) == []
 }
 
 // Returns edges that some best tree has all of: a target's only edge, and its cheapest one if that
