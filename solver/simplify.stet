@@ -1,15 +1,17 @@
 // Shrinks an instance by the choices that are obvious. None of them changes the optimum, or makes
 // the paths between targets that nearby.stet relies on cost more in all.
 
-part proofs/chains, proofs/far
+part proofs/chains, proofs/far, proofs/forced
 
 import graph { UnionFind }
 import ../checks/joining {
-  across, all_but, meets, saves_its_cost, Rival, carries_along, cost_of, joined_by, joins, label,
-  links_its_ends, can_join, costs_something, has_way, is_no_harder, join_images, join_one,
+  are_linked, is_easier_by, links_no_less, across, all_but, meets, saves_its_cost, Rival,
+  carries_along, cost_of, joined_by, joins, label, links_its_ends, can_join, costs_something,
+  has_way, is_no_harder, join_images, join_one,
 }
 import ./instance {
-  Edge, Instance, Meeting, flags, is_meeting, meetings, positions_at, peel, without_dead_ends,
+  Edge, Instance, Meeting, flags, is_meeting, meetings, positions_at, total_cost, peel,
+  without_dead_ends,
 }
 import ./nearby { spanning_bridges }
 import ./paths { Network }
@@ -86,7 +88,7 @@ fn Simplified.run_round(edit self) -> Bool {
   (edge_count, target_count) = (@instance.edges.size, @instance.targets.size)
   fold_dead_ends(edit @instance)
   @join_chains()
-  @contract(forced_edges(@instance))
+  _ = @take_forced_edges()
   has_shrunk(edge_count, @instance.edges.size) or has_shrunk(target_count, @instance.targets.size)
 }
 
@@ -157,38 +159,111 @@ fn Simplified.join_chains(edit self) {
   prove unused(edges, is_used) == []
 }
 
-// Returns edges that some best tree has all of: a target's only edge, and its cheapest one if that
-// leads to another target. Ties go to the earlier edge at every node, so the choices agree.
+// Contracts the edges that some best tree has all of, and returns what they cost.
+fn Simplified.take_forced_edges(edit self) -> Int {
+  claim is_easier_by(old @instance, @instance, result)
+
+  edges = forced_edges(@instance)
+  if not are_forced(@instance, edges) { panic("an edge was taken that a best tree may not have") }
+  proof pays_for_all(@instance, edges)
+  @contract(edges)
+  total_cost(edges)
+}
+
+// Returns a target's only edge, and its cheapest one if that leads to another target. Ties go to
+// the earlier edge at every node, so the choices agree. The target that chose an edge is its end
+// `a`, and no edge before it in the result meets that target.
 fn forced_edges(instance: Instance) -> List<Edge> {
   Instance { node_count, edges, targets } = instance
   if targets.size < 2 { return [] }
 
-  var cheapest = List<Edge?>.filled(node_count, none), degree = List.filled(node_count, 0)
+  var cheapest = List<Int?>.filled(node_count, none), degree = List.filled(node_count, 0)
   is_target = flags(node_count, targets)
-  for edge in edges {
+  for position, edge in edges {
     for node in [edge.a, edge.b] {
       if not is_target[node] or edge.a == edge.b { continue }
       degree[node] += 1
-      if not (cheapest[node] is some(best) and best.cost <= edge.cost) { cheapest[node] = edge }
+      if not (cheapest[node] is some(best) and edges[best].cost <= edge.cost) {
+        cheapest[node] = position
+      }
     }
   }
 
-  targets.filter_map(target => {
-    edge = cheapest[target] else panic("an instance is connected")
-    if degree[target] == 1 or is_target[edge.other_end(target)] { edge } else { none }
-  })
+  var forced = List<Edge>()
+  for position, edge in edges {
+    for (a, b) in [(edge.a, edge.b), (edge.b, edge.a)] {
+      if cheapest[a] == position and (degree[a] == 1 or is_target[b]) {
+        forced.push(Edge { ..edge, a, b })
+        break
+      }
+    }
+  }
+
+  forced.sort_by_int(edge => edge.cost)
+  forced
+}
+
+// Whether each edge can be swapped into any tree, for one of the others at its target, and without
+// undoing the swaps before it.
+fn are_forced(instance: Instance, forced: [Edge]) -> Bool {
+  claim if result { can_all_be_swapped_in(instance, forced) }
+
+  if forced.is_empty() { return true }
+  if not (instance.targets.size >= 2 and instance.targets[0] != instance.targets[1]) {
+    return false
+  }
+
+  is_target = flags(instance.node_count, instance.targets)
+  var choice = List<Int?>.filled(instance.node_count, none)
+  var is_met = List.filled(instance.node_count, false)
+  for at, edge in forced {
+    invariant choice.size == instance.node_count and is_met.size == choice.size
+    invariant every i in 0..at {
+      flag(is_met, forced[i].a)
+        and flag(is_met, forced[i].b)
+        and choice[forced[i].a] == i
+        and is_fresh(instance, forced, i)
+    }
+
+    if is_met[edge.a] or not is_target[edge.a] or edge.a == edge.b { return false }
+    choice[edge.a] = at
+    (is_met[edge.a], is_met[edge.b]) = (true, true)
+  }
+
+  instance.edges.all(
+    edge => edge.a == edge.b
+      or (is_no_better(edge, edge.a, choice, forced, is_target)
+        and is_no_better(edge, edge.b, choice, forced, is_target))
+  )
+}
+
+// Whether a node's choice, if it made one, can take the place of this other edge of its own.
+fn is_no_better(edge: Edge, node: Int, choice: [Int?], forced: [Edge], is_target: [Bool]) -> Bool {
+  chosen = forced[choice[node] else return true]
+  chosen.cost <= edge.cost and (is_target[chosen.b] or edge.other_end(node) == chosen.b)
 }
 
 // Puts these edges in the tree, and merges the ends of each into one node.
 fn Simplified.contract(edit self, edges: [Edge]) {
   claim is_no_harder(old @instance, @instance)
+  claim is_no_harder_once_paid(old @instance, edges, @instance)
 
   var merged = UnionFind.new()
-  for edge in edges {
+  for at, edge in edges {
+    invariant every done in edges[..at] {
+      0 <= done.a < @instance.node_count
+        and 0 <= done.b < @instance.node_count
+        and merged.smallest_in_set(done.a) == merged.smallest_in_set(done.b)
+    }
+
+    if max(edge.a, edge.b) >= @instance.node_count { panic("an edge's ends are nodes") }
     if merged.union(edge.a, edge.b) { @forced.push(edge.id) }
   }
 
-  move_nodes(edit @instance, merged.labels(@instance.node_count).map(root => Int(root)))
+  roots = merged.labels(@instance.node_count).map(root => Int(root))
+  spec before = @instance
+  move_nodes(edit @instance, roots)
+  proof drops_paid_edges(before, edges, @instance, roots)
   drop_duplicates(edit @instance)
   renumber(edit @instance)
 }
@@ -196,7 +271,7 @@ fn Simplified.contract(edit self, edges: [Edge]) {
 // Gives each node a new number, and drops the edges that then lead from a node to itself. No choice
 // of numbers can make the targets harder to join, so the code that chooses them needs no proof.
 fn move_nodes(edit instance: Instance, places: [Int]) {
-  claim is_no_harder(old instance, instance)
+  claim is_no_harder(old instance, instance) and has_moved(old instance, instance, places)
 
   spec before = instance
   for edit edge in instance.edges { (edge.a, edge.b) = (places[edge.a], places[edge.b]) }
@@ -213,6 +288,13 @@ fn move_nodes(edit instance: Instance, places: [Int]) {
     instance.targets,
     node => place(places, node),
   )
+}
+
+spec fn has_moved(before: Instance, after: Instance, places: [Int]) -> Bool {
+  after.targets == before.targets.map(target => place(places, target))
+    and every edge in before.edges {
+      has_way(after.edges, place(places, edge.a), place(places, edge.b), edge.cost)
+    }
 }
 
 spec fn place(places: [Int], node: Int) -> Int { places.get(node) else 0 }

@@ -60,3 +60,18 @@ test passes_as_distances {
   [0, 2, 6] => false
   [1, 3, 6] => false
 }
+
+// Nodes 0, 1 and 2 are targets. Each edge is written from the target that's said to choose it.
+fn pass_as_forced(chosen: [(Int, Int, Int)]) -> Bool {
+  edges = [(0, 1, 5), (1, 2, 3), (0, 2, 7), (2, 3, 1), (3, 0, 6)]
+  are_forced(sample(4, edges, [0, 1, 2]), sample(4, chosen, []).edges)
+}
+
+test pass_as_forced {
+  [(1, 2, 3), (0, 1, 5)] => true
+  [(0, 1, 5), (1, 2, 3)] => false  // Target 1 has already been merged with another.
+  [(1, 2, 3), (1, 2, 3)] => false  // It would be paid for twice.
+  [(0, 2, 7)]            => false  // It isn't the cheapest.
+  [(2, 3, 1)]            => false  // It's the cheapest, but may lead nowhere.
+  [(3, 2, 1)]            => false  // Node 3 isn't a target.
+}
