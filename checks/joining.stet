@@ -157,6 +157,13 @@ pub proof fn stands_alone(edges: [Edge], node: Int, other: Int) {
   carries_along(edges, each => if each == node { 1 } else { 0 }, [node, other])
 }
 
+// The targets can't be joined for less than this.
+pub spec fn is_least(instance: Instance, cost: Int) -> Bool {
+  every budget: Int {
+    if can_join(instance.edges, instance.targets, budget) { cost <= budget }
+  }
+}
+
 // Whatever it cost to join the targets before a step, it costs less by `saving` after it.
 pub spec fn is_easier_by(before: Instance, after: Instance, saving: Int) -> Bool {
   every budget: Int {

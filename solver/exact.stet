@@ -8,9 +8,9 @@
 part proofs/table
 
 import ../checks/joining {
-  Rival, across, all_but, are_linked, can_join, carries_along, cost_of, costs_something, join_both,
-  join_ends, join_fewer, join_one, joined_by, joins, label, links_its_ends, meets, saves_its_cost,
-  stands_alone,
+  Rival, across, all_but, are_linked, can_join, carries_along, cost_of, costs_something, is_least,
+  join_both, join_ends, join_fewer, join_one, joined_by, joins, label, links_its_ends, meets,
+  saves_its_cost, stands_alone,
 }
 import ./instance { Edge, Instance, flags }
 import ./paths { Network }
@@ -39,9 +39,7 @@ pub data Best { edges: List<Edge>, floor: Int }
 pub fn best_tree(instance: Instance, network: Network) -> Best {
   // Tracing a tree back could go round in circles on free edges.
   require instance.edges.all(edge => edge.cost > 0)
-  claim every budget: Int {
-    if can_join(instance.edges, instance.targets, budget) { result.floor <= budget }
-  }
+  claim is_least(instance, result.floor)
 
   root = instance.targets[0]
   var table: List<List<Int>> = [List.filled(instance.node_count, 0)]

@@ -20,21 +20,54 @@ import ./paths { Network }
 type Route = single(Edge) | chain(Int, Int)
 
 // An edge's id is its position in `routes`, and `forced` has the ids of those that were contracted.
-pub type Simplified { pub readonly instance: Instance, routes: List<Route>, forced: List<Int> }
+// `known_cost` is the cost of some tree of the original.
+pub type Simplified {
+  pub readonly instance: Instance,
+  routes: List<Route>,
+  forced: List<Int>,
+  forced_cost: Int,
+  known_cost: Int,
+}
 
 // In the smaller instance, every edge costs something. If it has one target, nothing else is left.
 pub fn simplify(original: Instance) -> Simplified {
+  claim result.stands_for(original)
+
   edges = List.filled_by(original.edges.size, id => Edge { ..original.edges[id], id })
   var simplified = Simplified {
     instance: Instance { node_count: original.node_count, edges, targets: original.targets },
     routes: original.edges.map(edge => Route.single(edge)),
     forced: [],
+    forced_cost: 0,
+    known_cost: 0,
   }
 
-  _ = drop_far_edges(edit simplified.instance)
+  proof join_images(
+    original.edges,
+    original.targets,
+    simplified.instance.edges,
+    original.targets,
+    node => node,
+  )
+  simplified.known_cost = drop_far_edges(edit simplified.instance)
   simplified.contract(simplified.instance.edges.filter(edge => edge.cost == 0))
-  while simplified.run_round() {}
-  simplified
+  loop {
+    invariant simplified.stands_for(original)
+
+    if not simplified.run_round() { return simplified }
+  }
+}
+
+// Turns a cost that no tree of the smaller instance is below into one for the original.
+pub fn Simplified.original_floor(self, floor: Int) -> Int { min(@forced_cost + floor, @known_cost) }
+
+// Any tree that's worth having is a tree of the smaller instance, plus the forced edges.
+pub spec fn Simplified.stands_for(self, original: Instance) -> Bool {
+  @forced_cost >= 0 and every budget: Int {
+    if budget <= @known_cost and can_join(original.edges, original.targets, budget) {
+      budget >= @forced_cost and can_join(@instance.edges, @instance.targets, budget - @forced_cost)
+    }
+  }
 }
 
 // Turns a tree of the smaller instance into one of the original.
@@ -85,10 +118,14 @@ fn is_never_too_far(instance: Instance, distance: [Int]) -> Bool {
 // Returns whether another round is worthwhile. One choice can open the way for just one more, all
 // along a graph, so going on while anything at all changes could take quadratic time.
 fn Simplified.run_round(edit self) -> Bool {
+  claim @known_cost == old @known_cost and @forced_cost >= old @forced_cost
+  claim is_easier_by(old @instance, @instance, @forced_cost - old @forced_cost)
+
   (edge_count, target_count) = (@instance.edges.size, @instance.targets.size)
   fold_dead_ends(edit @instance)
   @join_chains()
-  _ = @take_forced_edges()
+  cost = @take_forced_edges()
+  @forced_cost += cost
   has_shrunk(edge_count, @instance.edges.size) or has_shrunk(target_count, @instance.targets.size)
 }
 
@@ -161,7 +198,7 @@ fn Simplified.join_chains(edit self) {
 
 // Contracts the edges that some best tree has all of, and returns what they cost.
 fn Simplified.take_forced_edges(edit self) -> Int {
-  claim is_easier_by(old @instance, @instance, result)
+  claim result >= 0 and is_easier_by(old @instance, @instance, result)
 
   edges = forced_edges(@instance)
   if not are_forced(@instance, edges) { panic("an edge was taken that a best tree may not have") }

@@ -7,6 +7,7 @@ test "simplifying keeps the optimum, and a tree is restored at no extra cost" (s
   smaller = simplified.instance
   forced_cost = total_cost(simplified.unpacked([]))
   expect forced_cost + optimum(smaller) == optimum(original)
+  expect simplified.original_floor(optimum(smaller)) == optimum(original)
   expect smaller.edges.all(edge => edge.cost > 0)
 
   tree = smaller.tree_over(List.filled_by(smaller.node_count, node => node))

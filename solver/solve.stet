@@ -1,7 +1,8 @@
 // Solves one instance: simplifies it, and chooses a method for what's left.
 
+import ../checks/joining { cost_of, is_least }
 import ./exact
-import ./instance { Edge, Instance }
+import ./instance { Edge, Instance, total_cost }
 import ./nearby { join_nearby }
 import ./paths { Network }
 import ./simplify { simplify }
@@ -23,16 +24,24 @@ pub data Options {
 pub data Solution { edges: List<Edge>, is_exact: Bool }
 
 pub fn solve(original: Instance, options: Options) -> Solution {
+  claim if result.is_exact { is_least(original, cost_of(result.edges)) }
+
   simplified = simplify(original)
   instance = simplified.instance
   network = Network(instance.node_count, instance.edges)
-  is_exact =
-    instance.targets.size <= always_exact_targets or exact.fits(instance, options.exact_steps)
-  tree = if is_exact {
-    exact.best_tree(instance, network).edges
-  } else {
-    swap.improve(instance, network, join_nearby(instance, network), options.swap_rounds)
+  if instance.targets.size > always_exact_targets
+      and not exact.fits(instance, options.exact_steps) {
+    tree = swap.improve(instance, network, join_nearby(instance, network), options.swap_rounds)
+    return Solution { edges: simplified.restore(original, tree), is_exact: false }
   }
 
-  Solution { edges: simplified.restore(original, tree), is_exact }
+  best = exact.best_tree(instance, network)
+  edges = simplified.restore(original, best.edges)
+
+  // The floor is proved, but tracing the tree back and restoring it aren't.
+  if total_cost(edges) > simplified.original_floor(best.floor) {
+    panic("the exact method's tree isn't the best")
+  }
+
+  Solution { edges, is_exact: true }
 }
