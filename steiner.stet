@@ -5,6 +5,8 @@ pub module
 
 import ./checks/bound
 import ./checks/grouping
+import ./checks/joining
+import ./checks/rivals
 import ./checks/rules
 import ./checks/shape
 import ./solver/dendrogram
@@ -96,6 +98,12 @@ pub fn connect(
     every tree in result.trees() { rules.is_within_twice(links, tree) }
   }
 
+  claim if succeeds {
+    every tree in result.trees() {
+      if tree.is_exact { rules.is_cheapest(links, tree) }
+    }
+  }
+
   claim if succeeds { rules.share_out(result.trees(), targets) }
   claim if succeeds and result is :separate(trees) {
     trees.size >= 2
@@ -114,6 +122,13 @@ pub fn connect(
 
   split = groups.split(node_count, edges, targets)
   trees = split.groups.map(group => tree_for(group, options))
+  prove rivals.stand_for(edges, links)
+  prove every at in 0..trees.size {
+    if trees[at].is_exact { rules.is_cheapest(links, trees[at]) }
+  } by {
+    prove split.groups[at].loses_nothing(edges) and trees[at].targets == split.groups[at].targets()
+    rivals.beats_every_tree(links, edges, trees[at])
+  }
 
   // The solvers aren't proved, so their answer is checked by code that is.
   if not trees.all(tree => shape.is_sound(links, tree)) { panic("the solver built a faulty tree") }
@@ -200,6 +215,9 @@ fn find_problem(node_count: Size, links: [Link<Int>], targets: [Int]) -> Problem
 }
 
 fn tree_for(group: Group, options: Options) -> Tree<Int> {
+  claim result.targets == group.targets()
+  claim if result.is_exact { joining.is_least(group.instance, result.cost) }
+
   Group { nodes, instance } = group
   solve.Solution { edges, is_exact } = solve.solve(instance, options)
 

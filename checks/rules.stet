@@ -82,6 +82,15 @@ pub spec fn is_within_twice(links: [Link<Int>], tree: Tree<Int>) -> Bool {
   }
 }
 
+// No tree in the graph that has its targets costs less.
+pub spec fn is_cheapest(links: [Link<Int>], tree: Tree<Int>) -> Bool {
+  every rival: Tree<Int> {
+    if is_tree(links, rival) and has_all(rival, tree.targets) {
+      tree.cost <= bill(links, rival.links)
+    }
+  }
+}
+
 // Every target and every link's end is a node, and no link that has to be paid for costs less than
 // nothing.
 pub spec fn is_well_formed(node_count: Int, links: [Link<Int>], targets: [Int]) -> Bool {

@@ -1,10 +1,23 @@
 // Splits a graph into the connected parts that have targets, so that each can be solved alone.
 
 import graph { UnionFind }
+import ../checks/joining { can_join, has_way, join_images }
 import ./instance { Edge, Instance }
 
 // Node n of the instance is `nodes[n]` of the whole graph. Its edges keep their ids.
 pub data Group { nodes: List<Int>, instance: Instance }
+
+// Its targets, as nodes of the whole graph.
+pub spec fn Group.targets(self) -> [Int] {
+  @instance.targets.map(target => @nodes.get(target) else 0)
+}
+
+// The group has any edge that could help to join its targets.
+pub spec fn Group.loses_nothing(self, edges: [Edge]) -> Bool {
+  every budget: Int {
+    if can_join(edges, @targets(), budget) { can_join(@instance.edges, @instance.targets, budget) }
+  }
+}
 
 // The groups are in the order of their first targets. `group_of` gives each node's position among
 // them, or none if it's cut off from every target.
@@ -12,36 +25,169 @@ pub data Split { groups: List<Group>, group_of: List<Int?> }
 
 // A target that repeats is kept once.
 pub fn split(node_count: Int, edges: [Edge], targets: [Int]) -> Split {
-  var joined = UnionFind.new()
-  for edge in edges { _ = joined.union(edge.a, edge.b) }
+  proved require every edge in edges { 0 <= edge.a < node_count and 0 <= edge.b < node_count }
+  proved require every target in targets { 0 <= target < node_count }
+  claim every group in result.groups { group.loses_nothing(edges) }
 
-  var group_at_root = List<Int?>.filled(node_count, none), groups = List<Group>()
+  (group_of, count) = number_parts(node_count, edges, targets)
+  var groups = List.filled(count, Group {
+    nodes: [],
+    instance: Instance { node_count: 0, edges: [], targets: [] },
+  })
+
+  renumbered = add_nodes(edit groups, group_of)
+  add_edges(edit groups, edges, group_of, renumbered)
+  add_targets(edit groups, targets, group_of, renumbered)
+  prove every at in 0..groups.size { groups[at].loses_nothing(edges) } by {
+    keeps_its_part(groups[at], at, edges, group_of, renumbered)
+  }
+
+  Split { groups, group_of }
+}
+
+// Returns each node's group, and how many there are.
+fn number_parts(node_count: Int, edges: [Edge], targets: [Int]) -> (List<Int?>, Int) {
+  proved require every edge in edges { 0 <= edge.a < node_count and 0 <= edge.b < node_count }
+  claim result.0.size == node_count and every edge in edges { result.0[edge.a] == result.0[edge.b] }
+
+  var joined = UnionFind.new()
+  for at, edge in edges {
+    invariant every done in edges[..at] {
+      joined.smallest_in_set(done.a) == joined.smallest_in_set(done.b)
+    }
+
+    _ = joined.union(edge.a, edge.b)
+  }
+
+  roots = joined.labels(node_count)
+  var group_at_root = List<Int?>.filled(node_count, none), count = 0
   for target in targets {
-    root = joined.find(target)
-    if group_at_root[root] is none {
-      group_at_root[root] = groups.size
-      groups.push(Group { nodes: [], instance: Instance { node_count: 0, edges: [], targets: [] } })
+    if group_at_root[roots[target]] is none {
+      group_at_root[roots[target]] = count
+      count += 1
     }
   }
 
-  group_of = List.filled_by(node_count, node => group_at_root[joined.find(node)])
-  var renumbered = List.filled(node_count, 0)
-  for node in 0..node_count {
+  (roots.map(root => group_at_root[root]), count)
+}
+
+// Returns each node's number in its own group.
+fn add_nodes(edit groups: [Group], group_of: [Int?]) -> List<Int> {
+  claim result.size == group_of.size and has_nodes(groups, group_of, result, group_of.size)
+  claim every at in 0..groups.size {
+    groups[at].instance.targets == (old groups)[at].instance.targets
+  }
+
+  var renumbered = List.filled(group_of.size, 0)
+  for node in 0..group_of.size {
+    invariant renumbered.size == group_of.size and has_nodes(groups, group_of, renumbered, node)
+
     edit group = groups[group_of[node] else continue]
     renumbered[node] = group.nodes.size
     group.nodes.push(node)
     group.instance.node_count += 1
   }
 
-  for edge in edges {
-    at = group_of[edge.a] else continue
-    groups[at].instance.edges.push(Edge { ..edge, a: renumbered[edge.a], b: renumbered[edge.b] })
+  renumbered
+}
+
+fn add_edges(edit groups: [Group], edges: [Edge], group_of: [Int?], renumbered: [Int]) {
+  claim every at in 0..groups.size {
+    groups[at].nodes == (old groups)[at].nodes
+      and groups[at].instance.targets == (old groups)[at].instance.targets
+      and has_edges(groups[at], at, edges, group_of, renumbered)
+  }
+
+  for position, edge in edges {
+    invariant every at in 0..groups.size {
+      has_edges(groups[at], at, edges[..position], group_of, renumbered)
+    }
+
+    own = group_of[edge.a] else continue
+    groups[own].instance.edges.push(Edge { ..edge, a: renumbered[edge.a], b: renumbered[edge.b] })
+  }
+}
+
+fn add_targets(edit groups: [Group], targets: [Int], group_of: [Int?], renumbered: [Int]) {
+  proved require has_nodes(groups, group_of, renumbered, group_of.size)
+  proved require every group in groups { group.instance.targets.size == 0 }
+  claim every at in 0..groups.size {
+    groups[at].instance.edges == (old groups)[at].instance.edges
+      and has_own_targets(groups[at], at, group_of, renumbered)
   }
 
   for target in Set.of(targets) {
-    at = group_of[target] else panic("each target was given a group")
-    groups[at].instance.targets.push(renumbered[target])
+    invariant every at in 0..groups.size {
+      groups[at].nodes == (old groups)[at].nodes
+        and has_own_targets(groups[at], at, group_of, renumbered)
+    }
+
+    own = group_of[target] else panic("each target was given a group")
+    groups[own].instance.targets.push(renumbered[target])
+  }
+}
+
+spec fn is_in(group_of: [Int?], node: Int, at: Int) -> Bool {
+  0 <= node < group_of.size and group_of[node] is some(own) and own == at
+}
+
+spec fn number(renumbered: [Int], node: Int) -> Int { renumbered.get(node) else -1 }
+
+// Each of the first `count` nodes can be found from its number in its group.
+spec fn has_nodes(groups: [Group], group_of: [Int?], renumbered: [Int], count: Int) -> Bool {
+  every node in 0..count {
+    every at in 0..groups.size {
+      if is_in(group_of, node, at) {
+        groups[at].nodes.get(number(renumbered, node)) is some(found) and found == node
+      }
+    }
+  }
+}
+
+spec fn has_edges(
+  group: Group,
+  at: Int,
+  edges: [Edge],
+  group_of: [Int?],
+  renumbered: [Int],
+) -> Bool {
+  every edge in edges {
+    if is_in(group_of, edge.a, at) {
+      has_way(
+        group.instance.edges,
+        number(renumbered, edge.a),
+        number(renumbered, edge.b),
+        edge.cost,
+      )
+    }
+  }
+}
+
+spec fn has_own_targets(group: Group, at: Int, group_of: [Int?], renumbered: [Int]) -> Bool {
+  every target in group.instance.targets {
+    group.nodes.get(target) is some(node)
+      and is_in(group_of, node, at)
+      and number(renumbered, node) == target
+  }
+}
+
+// Merging all the other nodes into one turns the whole graph into the group's own.
+proof fn keeps_its_part(group: Group, at: Int, edges: [Edge], group_of: [Int?], renumbered: [Int]) {
+  require every edge in edges { is_in(group_of, edge.a, at) == is_in(group_of, edge.b, at) }
+  require has_edges(group, at, edges, group_of, renumbered),
+    has_own_targets(group, at, group_of, renumbered)
+  claim group.loses_nothing(edges)
+
+  prove every i in 0..group.instance.targets.size {
+    is_in(group_of, group.targets()[i], at)
+      and number(renumbered, group.targets()[i]) == group.instance.targets[i]
   }
 
-  Split { groups, group_of }
+  join_images(
+    edges,
+    group.targets(),
+    group.instance.edges,
+    group.instance.targets,
+    node => if is_in(group_of, node, at) { number(renumbered, node) } else { 0 },
+  )
 }

@@ -1,0 +1,60 @@
+// Restates what's proved of the solvers' edges in the caller's terms, which are links and trees.
+
+import ../solver/instance { Edge }
+import ../steiner { Link, Tree }
+import ./joining { are_linked, can_join, cost_of, joined_by, links_its_ends }
+import ./rules { bill, charge, has_all, is_cheapest, is_tree }
+
+pub spec fn stand_for(edges: [Edge], links: [Link<Int>]) -> Bool {
+  edges.size == links.size and every at in 0..links.size {
+    edges[at].a == links[at].from
+      and edges[at].b == links[at].to
+      and edges[at].cost == charge(links, at)
+  }
+}
+
+spec fn edges_at(edges: [Edge], used: [Int]) -> [Edge] {
+  used.map(at => edges.get(at) else Edge { a: 0, b: 0, cost: 0, id: 0 })
+}
+
+proof fn links_its_nodes(links: [Link<Int>], edges: [Edge], tree: Tree<Int>, count: Int) {
+  require stand_for(edges, links), is_tree(links, tree), 0 <= count <= tree.nodes.size
+  claim every i in 0..count {
+    are_linked(edges_at(edges, tree.links), tree.nodes[i], tree.nodes[0])
+  }
+
+  if count > 1 {
+    links_its_nodes(links, edges, tree, count - 1)
+    links_its_ends(edges_at(edges, tree.links))
+    prove edges_at(edges, tree.links)[count - 2] == edges[tree.links[count - 2]]
+  }
+}
+
+pub proof fn tree_joins(links: [Link<Int>], edges: [Edge], tree: Tree<Int>, targets: [Int]) {
+  require stand_for(edges, links), is_tree(links, tree), has_all(tree, targets)
+  claim can_join(edges, targets, bill(links, tree.links)) and bill(links, tree.links) >= 0
+
+  links_its_nodes(links, edges, tree, tree.nodes.size)
+  prove cost_of(edges_at(edges, tree.links)) == bill(links, tree.links)
+  joined_by(edges_at(edges, tree.links), edges, targets, bill(links, tree.links))
+}
+
+// No edges join the tree's targets for less than its cost.
+pub spec fn is_unbeaten(edges: [Edge], tree: Tree<Int>) -> Bool {
+  every budget: Int {
+    if can_join(edges, tree.targets, budget) { tree.cost <= budget }
+  }
+}
+
+pub proof fn beats_every_tree(links: [Link<Int>], edges: [Edge], tree: Tree<Int>) {
+  require stand_for(edges, links), is_unbeaten(edges, tree)
+  claim is_cheapest(links, tree)
+
+  prove every rival: Tree<Int> {
+    if is_tree(links, rival) and has_all(rival, tree.targets) {
+      tree.cost <= bill(links, rival.links)
+    }
+  } by {
+    tree_joins(links, edges, rival, tree.targets)
+  }
+}
