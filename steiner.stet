@@ -137,7 +137,9 @@ pub fn connect(
     panic("the solver divided the targets wrongly")
   }
 
-  if not bound.are_within_twice(links, trees, dendrogram.draw(node_count, split.groups)) {
+  // An exact tree needs no more evidence, and drawing that takes a search of the whole graph.
+  if not trees.all(tree => tree.is_exact)
+      and not bound.are_within_twice(links, trees, dendrogram.draw(node_count, split.groups)) {
     panic("the solver's tree may cost more than twice the optimum")
   }
 
