@@ -104,6 +104,10 @@ pub fn connect(
     }
   }
 
+  claim if succeeds {
+    every tree in result.trees() { tree.is_exact or tree.targets.size > 5 }
+  }
+
   claim if succeeds { rules.share_out(result.trees(), targets) }
   claim if succeeds and result is :separate(trees) {
     trees.size >= 2
@@ -218,6 +222,7 @@ fn find_problem(node_count: Size, links: [Link<Int>], targets: [Int]) -> Problem
 
 fn tree_for(group: Group, options: Options) -> Tree<Int> {
   claim result.targets == group.targets()
+  claim result.is_exact or result.targets.size > 5
   claim if result.is_exact { joining.is_least(group.instance, result.cost) }
 
   Group { nodes, instance } = group

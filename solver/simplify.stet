@@ -32,6 +32,7 @@ pub type Simplified {
 // In the smaller instance, every edge costs something. If it has one target, nothing else is left.
 pub fn simplify(original: Instance) -> Simplified {
   claim result.stands_for(original)
+  claim result.instance.targets.size <= original.targets.size
 
   edges = List.filled_by(original.edges.size, id => Edge { ..original.edges[id], id })
   var simplified = Simplified {
@@ -53,6 +54,7 @@ pub fn simplify(original: Instance) -> Simplified {
   simplified.contract(simplified.instance.edges.filter(edge => edge.cost == 0))
   loop {
     invariant simplified.stands_for(original)
+    invariant simplified.instance.targets.size <= original.targets.size
 
     if not simplified.run_round() { return simplified }
   }
@@ -118,6 +120,7 @@ fn is_never_too_far(instance: Instance, distance: [Int]) -> Bool {
 // Returns whether another round is worthwhile. One choice can open the way for just one more, all
 // along a graph, so going on while anything at all changes could take quadratic time.
 fn Simplified.run_round(edit self) -> Bool {
+  claim @instance.targets.size <= old @instance.targets.size
   claim @known_cost == old @known_cost and @forced_cost >= old @forced_cost
   claim is_easier_by(old @instance, @instance, @forced_cost - old @forced_cost)
 
@@ -145,6 +148,7 @@ fn fold_dead_ends(edit instance: Instance) {
 
 // Replaces each path through nodes that have two edges, and aren't targets, with a single edge.
 fn Simplified.join_chains(edit self) {
+  claim @instance.targets == old @instance.targets
   claim is_no_harder(old @instance, @instance)
 
   spec before = @instance
@@ -198,6 +202,7 @@ fn Simplified.join_chains(edit self) {
 
 // Contracts the edges that some best tree has all of, and returns what they cost.
 fn Simplified.take_forced_edges(edit self) -> Int {
+  claim @instance.targets.size <= old @instance.targets.size
   claim result >= 0 and is_easier_by(old @instance, @instance, result)
 
   edges = forced_edges(@instance)
@@ -282,6 +287,7 @@ fn is_no_better(edge: Edge, node: Int, choice: [Int?], forced: [Edge], is_target
 
 // Puts these edges in the tree, and merges the ends of each into one node.
 fn Simplified.contract(edit self, edges: [Edge]) {
+  claim @instance.targets.size <= old @instance.targets.size
   claim is_no_harder(old @instance, @instance)
   claim is_no_harder_once_paid(old @instance, edges, @instance)
 

@@ -25,6 +25,7 @@ pub data Solution { edges: List<Edge>, is_exact: Bool }
 
 pub fn solve(original: Instance, options: Options) -> Solution {
   claim if result.is_exact { is_least(original, cost_of(result.edges)) }
+  claim result.is_exact or original.targets.size > always_exact_targets
 
   simplified = simplify(original)
   instance = simplified.instance
