@@ -109,6 +109,10 @@ pub fn connect(
   }
 
   claim if succeeds { rules.share_out(result.trees(), targets) }
+  claim if succeeds {
+    rules.list_each_once(result.trees()) and rules.keep_order(result.trees(), targets)
+  }
+
   claim if succeeds and result is :separate(trees) {
     trees.size >= 2
       and (every tree in trees { tree.targets.size > 0 })
@@ -127,6 +131,8 @@ pub fn connect(
   split = groups.split(node_count, edges, targets)
   trees = split.groups.map(group => tree_for(group, options))
   prove rivals.stand_for(edges, links)
+  prove every at in 0..trees.size { trees[at].targets == split.groups[at].targets() }
+  proof grouping.keeps_the_rules(links, edges, targets, split.group_of, trees)
   prove every at in 0..trees.size {
     if trees[at].is_exact { rules.is_cheapest(links, trees[at]) }
   } by {
@@ -136,10 +142,6 @@ pub fn connect(
 
   // The solvers aren't proved, so their answer is checked by code that is.
   if not trees.all(tree => shape.is_sound(links, tree)) { panic("the solver built a faulty tree") }
-  if not (grouping.has_just(trees, targets)
-      and grouping.are_cut_off(links, trees, split.group_of)) {
-    panic("the solver divided the targets wrongly")
-  }
 
   // An exact tree needs no more evidence, and drawing that takes a search of the whole graph.
   if not trees.all(tree => tree.is_exact)

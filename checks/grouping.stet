@@ -1,31 +1,91 @@
-// Checks how the targets were divided among the trees.
+// Why the way that solver/groups.stet divides the targets keeps the rules. `group_of` gives each
+// node the position of its group, if it has one.
 
+import ../solver/instance { Edge }
 import ../steiner { Link, Tree }
-import ./rules { cannot_be_joined, has_any, is_tree, runs_between, share_out }
-
-pub fn has_just(trees: [Tree<Int>], targets: [Int]) -> Bool {
-  claim if result { share_out(trees, targets) }
-
-  asked = Set.of(targets)
-  var found = Map<Int, Int>()
-  for at, tree in trees {
-    invariant every target, i in found { 0 <= i < trees.size and trees[i].targets.has(target) }
-
-    for target in tree.targets { found[target] = at }
-  }
-
-  targets.all(target => found.has(target))
-    and trees.all(tree => tree.targets.all(target => asked.has(target)))
+import ./rivals { stand_for }
+import ./rules {
+  cannot_be_joined, first_at, is_in_order, is_tree, keep_order, list_each_once, share_out,
 }
 
-// `group_of` is the evidence. It gives each node the position of a tree, and no link may change
-// that.
-pub fn are_cut_off(links: [Link<Int>], trees: [Tree<Int>], group_of: [Int?]) -> Bool {
-  claim if result { cannot_be_joined(links, trees) }
+pub spec fn is_in(group_of: [Int?], node: Int, at: Int) -> Bool {
+  group(group_of, node) is some(own) and own == at
+}
 
-  if not links.all(link => group(group_of, link.from) == group(group_of, link.to)) { return false }
-  for at, tree in trees {
-    if not tree.targets.all(target => group(group_of, target) == at) { return false }
+// The target at this position is in the group, and all before it are in earlier groups.
+pub spec fn leads(targets: [Int], position: Int, group_of: [Int?], at: Int) -> Bool {
+  0 <= position < targets.size
+    and is_in(group_of, targets[position], at)
+    and every p in 0..position { group(group_of, targets[p]) is some(own) and own < at }
+}
+
+// No edge leaves a group, each target has one, and they're numbered by their first targets.
+pub spec fn are_parts(edges: [Edge], targets: [Int], group_of: [Int?], count: Int) -> Bool {
+  (every edge in edges { group(group_of, edge.a) == group(group_of, edge.b) })
+    and (every target in targets { group(group_of, target) is some(at) and 0 <= at < count })
+    and every at in 0..count {
+      any position in 0..targets.size { leads(targets, position, group_of, at) }
+    }
+}
+
+// It lists those of the first `count` targets that are in one group.
+pub spec fn is_share(listed: [Int], at: Int, targets: [Int], count: Int, group_of: [Int?]) -> Bool {
+  is_in_order(listed, targets)
+    and (every node in listed {
+      is_in(group_of, node, at) and 0 <= first_at(targets, node) < count
+    })
+    and every p in 0..min(count, targets.size) {
+      if is_in(group_of, targets[p], at) { listed.has(targets[p]) }
+    }
+}
+
+proof fn leader_is_first(listed: [Int], at: Int, targets: [Int], group_of: [Int?], position: Int) {
+  require is_share(listed, at, targets, targets.size, group_of),
+    leads(targets, position, group_of, at)
+  claim listed.size > 0 and first_at(targets, listed[0]) == position
+
+  prove listed.has(targets[position]) and listed.has(listed[0])
+}
+
+pub proof fn keeps_the_rules(
+  links: [Link<Int>],
+  edges: [Edge],
+  targets: [Int],
+  group_of: [Int?],
+  trees: [Tree<Int>],
+) {
+  require stand_for(edges, links), are_parts(edges, targets, group_of, trees.size)
+  require every at in 0..trees.size {
+    is_share(trees[at].targets, at, targets, targets.size, group_of)
+  }
+
+  claim share_out(trees, targets) and list_each_once(trees) and keep_order(trees, targets)
+  claim cannot_be_joined(links, trees) and every tree in trees { tree.targets.size > 0 }
+
+  prove every at in 0..trees.size {
+    every position in 0..targets.size {
+      if leads(targets, position, group_of, at) {
+        trees[at].targets.size > 0 and first_at(targets, trees[at].targets[0]) == position
+      }
+    }
+  } by {
+    leader_is_first(trees[at].targets, at, targets, group_of, position)
+  }
+
+  prove every at in 0..trees.size {
+    trees[at].targets.size > 0
+      and leads(targets, first_at(targets, trees[at].targets[0]), group_of, at)
+  }
+
+  prove every p in 0..targets.size {
+    group(group_of, targets[p]) is some(at)
+      and 0 <= at < trees.size
+      and trees[at].targets.has(targets[p])
+  }
+
+  prove share_out(trees, targets)
+  prove every at in 0..links.size {
+    edges.has(edges[at]) and group(group_of, links[at].from) == group(group_of, links[at].to)
   }
 
   prove every rival: Tree<Int> {
@@ -33,11 +93,9 @@ pub fn are_cut_off(links: [Link<Int>], trees: [Tree<Int>], group_of: [Int?]) -> 
   } by {
     stays_in_one_group(links, rival, group_of, rival.nodes.size)
   }
-
-  true
 }
 
-fn group(group_of: [Int?], node: Int) -> Int? { try group_of.get(node) }
+spec fn group(group_of: [Int?], node: Int) -> Int? { try group_of.get(node) }
 
 spec fn is_in_one_group(tree: Tree<Int>, group_of: [Int?], count: Int) -> Bool {
   every i in 0..min(count, tree.nodes.size) {

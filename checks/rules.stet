@@ -56,6 +56,35 @@ pub spec fn share_out(trees: [Tree<Int>], targets: [Int]) -> Bool {
     }
 }
 
+// No target is listed twice, in one tree or in two.
+pub spec fn list_each_once(trees: [Tree<Int>]) -> Bool {
+  every i in 0..trees.size {
+    trees[i].targets.all_distinct(target => target) and every j in 0..i {
+      every target in trees[j].targets { not trees[i].targets.has(target) }
+    }
+  }
+}
+
+// Where a node is first given among the targets.
+pub spec fn first_at(targets: [Int], node: Int) -> Int { targets.find(node) else -1 }
+
+pub spec fn is_in_order(listed: [Int], targets: [Int]) -> Bool {
+  every i in 0..listed.size {
+    every j in 0..i { first_at(targets, listed[j]) < first_at(targets, listed[i]) }
+  }
+}
+
+// The trees, and the targets in each, are in the order that they were first given.
+pub spec fn keep_order(trees: [Tree<Int>], targets: [Int]) -> Bool {
+  every i in 0..trees.size {
+    is_in_order(trees[i].targets, targets) and every j in 0..i {
+      trees[j].targets.first() is some(earlier)
+        and trees[i].targets.first() is some(later)
+        and first_at(targets, earlier) < first_at(targets, later)
+    }
+  }
+}
+
 // No tree in the graph, however dear, has targets of two of these groups.
 pub spec fn cannot_be_joined(links: [Link<Int>], trees: [Tree<Int>]) -> Bool {
   every rival: Tree<Int> {

@@ -1,6 +1,8 @@
 // Splits a graph into the connected parts that have targets, so that each can be solved alone.
 
 import graph { UnionFind }
+import ../checks/grouping { are_parts, is_in, is_share, leads }
+import ../checks/rules { first_at }
 import ../checks/joining { can_join, has_way, join_images }
 import ./instance { Edge, Instance }
 
@@ -28,6 +30,10 @@ pub fn split(node_count: Int, edges: [Edge], targets: [Int]) -> Split {
   proved require every edge in edges { 0 <= edge.a < node_count and 0 <= edge.b < node_count }
   proved require every target in targets { 0 <= target < node_count }
   claim every group in result.groups { group.loses_nothing(edges) }
+  claim are_parts(edges, targets, result.group_of, result.groups.size)
+  claim every at in 0..result.groups.size {
+    is_share(result.groups[at].targets(), at, targets, targets.size, result.group_of)
+  }
 
   (group_of, count) = number_parts(node_count, edges, targets)
   var groups = List.filled(count, Group {
@@ -48,7 +54,7 @@ pub fn split(node_count: Int, edges: [Edge], targets: [Int]) -> Split {
 // Returns each node's group, and how many there are.
 fn number_parts(node_count: Int, edges: [Edge], targets: [Int]) -> (List<Int?>, Int) {
   proved require every edge in edges { 0 <= edge.a < node_count and 0 <= edge.b < node_count }
-  claim result.0.size == node_count and every edge in edges { result.0[edge.a] == result.0[edge.b] }
+  claim result.0.size == node_count and are_parts(edges, targets, result.0, result.1)
 
   var joined = UnionFind.new()
   for at, edge in edges {
@@ -61,14 +67,35 @@ fn number_parts(node_count: Int, edges: [Edge], targets: [Int]) -> (List<Int?>, 
 
   roots = joined.labels(node_count)
   var group_at_root = List<Int?>.filled(node_count, none), count = 0
-  for target in targets {
+  spec var leaders: [Int] = []
+  for position, target in targets {
+    invariant group_at_root.size == node_count and leaders.size == count
+    invariant every root in 0..node_count {
+      if group_at_root[root] is some(at) { 0 <= at < count }
+    }
+
+    invariant every p in 0..position {
+      0 <= targets[p] < node_count
+        and group_at_root[roots[targets[p]]] is some(at)
+        and leaders[at] <= p
+    }
+
+    invariant every at in 0..count {
+      0 <= leaders[at] < position
+        and group_at_root[roots[targets[leaders[at]]]] == at
+        and every earlier in 0..at { leaders[earlier] < leaders[at] }
+    }
+
     if group_at_root[roots[target]] is none {
+      spec leaders = leaders + [position]
       group_at_root[roots[target]] = count
       count += 1
     }
   }
 
-  (roots.map(root => group_at_root[root]), count)
+  group_of = roots.map(root => group_at_root[root])
+  prove every at in 0..count { leads(targets, leaders[at], group_of, at) }
+  (group_of, count)
 }
 
 // Returns each node's number in its own group.
@@ -114,21 +141,34 @@ fn add_targets(edit groups: [Group], targets: [Int], group_of: [Int?], renumbere
   claim every at in 0..groups.size {
     groups[at].instance.edges == (old groups)[at].instance.edges
       and has_own_targets(groups[at], at, group_of, renumbered)
+      and is_share(groups[at].targets(), at, targets, targets.size, group_of)
   }
 
-  for target in Set.of(targets) {
+  var is_listed = List.filled(group_of.size, false)
+  for position, target in targets {
+    invariant is_listed.size == group_of.size
+    invariant every node in 0..is_listed.size {
+      is_listed[node] == (0 <= first_at(targets, node) < position)
+    }
+
     invariant every at in 0..groups.size {
       groups[at].nodes == (old groups)[at].nodes
         and has_own_targets(groups[at], at, group_of, renumbered)
     }
 
-    own = group_of[target] else panic("each target was given a group")
-    groups[own].instance.targets.push(renumbered[target])
-  }
-}
+    invariant every at in 0..groups.size {
+      is_share(groups[at].targets(), at, targets, position, group_of)
+    }
 
-spec fn is_in(group_of: [Int?], node: Int, at: Int) -> Bool {
-  0 <= node < group_of.size and group_of[node] is some(own) and own == at
+    if is_listed[target] { continue }
+    is_listed[target] = true
+    own = group_of[target] else panic("each target was given a group")
+    spec before = groups
+    groups[own].instance.targets.push(renumbered[target])
+    prove groups[own].targets() == before[own].targets() + [target]
+    prove every at in 0..groups.size { at == own or groups[at].targets() == before[at].targets() }
+    prove first_at(targets, target) == position
+  }
 }
 
 spec fn number(renumbered: [Int], node: Int) -> Int { renumbered.get(node) else -1 }
