@@ -12,6 +12,7 @@ import ./checks/shape
 import ./solver/dendrogram
 import ./solver/groups { Group }
 import ./solver/instance { Edge, peel, total_cost }
+import ./solver/naming
 import ./solver/solve
 
 // A link that could be used, in either direction. One that's already built is free, whatever its
@@ -113,11 +114,7 @@ pub fn connect(
     rules.list_each_once(result.trees()) and rules.keep_order(result.trees(), targets)
   }
 
-  claim if succeeds and result is :separate(trees) {
-    trees.size >= 2
-      and (every tree in trees { tree.targets.size > 0 })
-      and rules.cannot_be_joined(links, trees)
-  }
+  claim if succeeds and result is :separate(trees) { rules.must_be_separate(links, trees) }
 
   if find_problem(node_count, links, targets) is some(problem) { fail problem }
 
@@ -163,34 +160,27 @@ pub fn connect_named<Node: Key + Copy + Owned>(
   targets: [Node],
   options: Options = Options {},
 ) -> Plan<Node> fails Problem {
-  var numbers = Map<Node, Int>()
-  numbered_links = links.map(link => Link {
-    from: number_of(edit numbers, link.from),
-    to: number_of(edit numbers, link.to),
-    cost: link.cost,
-    is_built: link.is_built,
-  })
+  claim succeeds
+    == ((every link in links { link.is_built or link.cost >= 0 })
+      and rules.bill_for_all(links) <= max_total_cost)
+  claim if succeeds { rules.are_good_trees(links, targets, result.trees()) }
+  claim if succeeds and result is :separate(trees) { rules.must_be_separate(links, trees) }
+  claim before connect(_, _, _, passed) { passed == options }
 
-  numbered_targets = targets.map(target => number_of(edit numbers, target))
-  names = numbers.keys()
-  match connect(names.size, numbered_links, numbered_targets, options) {
-    :joined(tree) => :joined(with_names(tree, names))
-    :separate(trees) => :separate(trees.map(tree => with_names(tree, names)))
-  }
-}
-
-fn number_of<Node: Key + Copy + Owned>(edit numbers: Map<Node, Int>, name: Node) -> Int {
-  next = numbers.size
-  numbers.get_or_insert(name, next)
-}
-
-fn with_names<Node: Copy + Owned>(tree: Tree<Int>, names: [Node]) -> Tree<Node> {
-  Tree {
-    targets: tree.targets.map(node => names[node]),
-    nodes: tree.nodes.map(node => names[node]),
-    links: tree.links,
-    cost: tree.cost,
-    is_exact: tree.is_exact,
+  numbered = naming.number(links, targets)
+  proof naming.bills_the_same(links, targets, numbered)
+  match connect(numbered.names.size, numbered.links, numbered.targets, options) {
+    :joined(tree) => {
+      named = naming.with_names(tree, numbered.names)
+      proof naming.keeps_the_rules(links, targets, numbered, [tree], [named])
+      :joined(named)
+    }
+    :separate(trees) => {
+      named = trees.map(tree => naming.with_names(tree, numbered.names))
+      proof naming.keeps_the_rules(links, targets, numbered, trees, named)
+      proof naming.stay_separate(links, targets, numbered, trees, named)
+      :separate(named)
+    }
   }
 }
 

@@ -1,14 +1,14 @@
-// The words that `connect`'s claims are written in. None of this is compiled.
+// The words that the package's claims are written in. None of this is compiled.
 
 import ../steiner { Link, Tree }
 
-pub spec fn runs_between(link: Link<Int>, a: Int, b: Int) -> Bool {
+pub spec fn runs_between<Node: Key>(link: Link<Node>, a: Node, b: Node) -> Bool {
   (link.from == a and link.to == b) or (link.from == b and link.to == a)
 }
 
 // Each node after the first is new, and is joined to an earlier one by one of the caller's links.
 // So the nodes are connected and have no loop. Every tree in the graph can be listed in this way.
-pub spec fn is_tree(links: [Link<Int>], tree: Tree<Int>) -> Bool {
+pub spec fn is_tree<Node: Key>(links: [Link<Node>], tree: Tree<Node>) -> Bool {
   tree.links.size == max(tree.nodes.size - 1, 0)
     and (every i in 0..tree.links.size { 0 <= tree.links[i] < links.size })
     and (every i in 0..tree.links.size {
@@ -21,33 +21,35 @@ pub spec fn is_tree(links: [Link<Int>], tree: Tree<Int>) -> Bool {
     }
 }
 
-pub spec fn has_all(tree: Tree<Int>, nodes: [Int]) -> Bool {
+pub spec fn has_all<Node: Key>(tree: Tree<Node>, nodes: [Node]) -> Bool {
   every node in nodes { tree.nodes.has(node) }
 }
 
-pub spec fn has_no_dead_end(links: [Link<Int>], tree: Tree<Int>) -> Bool {
+pub spec fn has_no_dead_end<Node: Key>(links: [Link<Node>], tree: Tree<Node>) -> Bool {
   every i in 0..tree.nodes.size { tree.targets.has(tree.nodes[i]) or leads_on(links, tree, i) }
 }
 
 // The node at position i isn't a leaf: it has both the link that brought it in and a later one.
-pub spec fn leads_on(links: [Link<Int>], tree: Tree<Int>, i: Int) -> Bool {
+pub spec fn leads_on<Node: Key>(links: [Link<Node>], tree: Tree<Node>, i: Int) -> Bool {
   0 < i < tree.nodes.size
     and any j in i..tree.links.size { touches(links, tree.links[j], tree.nodes[i]) }
 }
 
-pub spec fn touches(links: [Link<Int>], at: Int, node: Int) -> Bool {
+pub spec fn touches<Node: Key>(links: [Link<Node>], at: Int, node: Node) -> Bool {
   links.get(at) is some(link) and (link.from == node or link.to == node)
 }
 
 // What there is to pay for the links at these positions.
-pub spec fn bill(links: [Link<Int>], used: [Int]) -> Int { used.sum(at => charge(links, at)) }
+pub spec fn bill<Node: Key>(links: [Link<Node>], used: [Int]) -> Int {
+  used.sum(at => charge(links, at))
+}
 
-pub spec fn charge(links: [Link<Int>], at: Int) -> Int {
+pub spec fn charge<Node: Key>(links: [Link<Node>], at: Int) -> Int {
   if links.get(at) is some(link) and not link.is_built { link.cost } else { 0 }
 }
 
 // The trees' targets are just the ones that were asked for.
-pub spec fn share_out(trees: [Tree<Int>], targets: [Int]) -> Bool {
+pub spec fn share_out<Node: Key>(trees: [Tree<Node>], targets: [Node]) -> Bool {
   (every target in targets {
     any tree in trees { tree.targets.has(target) }
   })
@@ -57,7 +59,7 @@ pub spec fn share_out(trees: [Tree<Int>], targets: [Int]) -> Bool {
 }
 
 // No target is listed twice, in one tree or in two.
-pub spec fn list_each_once(trees: [Tree<Int>]) -> Bool {
+pub spec fn list_each_once<Node: Key>(trees: [Tree<Node>]) -> Bool {
   every i in 0..trees.size {
     trees[i].targets.all_distinct(target => target) and every j in 0..i {
       every target in trees[j].targets { not trees[i].targets.has(target) }
@@ -66,16 +68,16 @@ pub spec fn list_each_once(trees: [Tree<Int>]) -> Bool {
 }
 
 // Where a node is first given among the targets.
-pub spec fn first_at(targets: [Int], node: Int) -> Int { targets.find(node) else -1 }
+pub spec fn first_at<Node: Key>(targets: [Node], node: Node) -> Int { targets.find(node) else -1 }
 
-pub spec fn is_in_order(listed: [Int], targets: [Int]) -> Bool {
+pub spec fn is_in_order<Node: Key>(listed: [Node], targets: [Node]) -> Bool {
   every i in 0..listed.size {
     every j in 0..i { first_at(targets, listed[j]) < first_at(targets, listed[i]) }
   }
 }
 
 // The trees, and the targets in each, are in the order that they were first given.
-pub spec fn keep_order(trees: [Tree<Int>], targets: [Int]) -> Bool {
+pub spec fn keep_order<Node: Key>(trees: [Tree<Node>], targets: [Node]) -> Bool {
   every i in 0..trees.size {
     is_in_order(trees[i].targets, targets) and every j in 0..i {
       trees[j].targets.first() is some(earlier)
@@ -86,8 +88,8 @@ pub spec fn keep_order(trees: [Tree<Int>], targets: [Int]) -> Bool {
 }
 
 // No tree in the graph, however dear, has targets of two of these groups.
-pub spec fn cannot_be_joined(links: [Link<Int>], trees: [Tree<Int>]) -> Bool {
-  every rival: Tree<Int> {
+pub spec fn cannot_be_joined<Node: Key>(links: [Link<Node>], trees: [Tree<Node>]) -> Bool {
+  every rival: Tree<Node> {
     every i in 0..trees.size {
       every j in 0..i {
         not (is_tree(links, rival)
@@ -98,13 +100,13 @@ pub spec fn cannot_be_joined(links: [Link<Int>], trees: [Tree<Int>]) -> Bool {
   }
 }
 
-pub spec fn has_any(tree: Tree<Int>, nodes: [Int]) -> Bool {
+pub spec fn has_any<Node: Key>(tree: Tree<Node>, nodes: [Node]) -> Bool {
   any node in nodes { tree.nodes.has(node) }
 }
 
 // It costs at most twice as much as any tree in the graph that has its targets.
-pub spec fn is_within_twice(links: [Link<Int>], tree: Tree<Int>) -> Bool {
-  every rival: Tree<Int> {
+pub spec fn is_within_twice<Node: Key>(links: [Link<Node>], tree: Tree<Node>) -> Bool {
+  every rival: Tree<Node> {
     if is_tree(links, rival) and has_all(rival, tree.targets) {
       tree.cost <= 2 * bill(links, rival.links)
     }
@@ -112,12 +114,40 @@ pub spec fn is_within_twice(links: [Link<Int>], tree: Tree<Int>) -> Bool {
 }
 
 // No tree in the graph that has its targets costs less.
-pub spec fn is_cheapest(links: [Link<Int>], tree: Tree<Int>) -> Bool {
-  every rival: Tree<Int> {
+pub spec fn is_cheapest<Node: Key>(links: [Link<Node>], tree: Tree<Node>) -> Bool {
+  every rival: Tree<Node> {
     if is_tree(links, rival) and has_all(rival, tree.targets) {
       tree.cost <= bill(links, rival.links)
     }
   }
+}
+
+// All that `connect` claims of a tree.
+pub spec fn is_good_tree<Node: Key>(links: [Link<Node>], tree: Tree<Node>) -> Bool {
+  is_tree(links, tree)
+    and has_all(tree, tree.targets)
+    and has_no_dead_end(links, tree)
+    and tree.cost == bill(links, tree.links)
+    and is_within_twice(links, tree)
+    and if tree.is_exact { is_cheapest(links, tree) } else { tree.targets.size > 5 }
+}
+
+// All that `connect` claims of a plan's trees.
+pub spec fn are_good_trees<Node: Key>(
+  links: [Link<Node>],
+  targets: [Node],
+  trees: [Tree<Node>],
+) -> Bool {
+  (every tree in trees { is_good_tree(links, tree) })
+    and share_out(trees, targets)
+    and list_each_once(trees)
+    and keep_order(trees, targets)
+}
+
+pub spec fn must_be_separate<Node: Key>(links: [Link<Node>], trees: [Tree<Node>]) -> Bool {
+  trees.size >= 2
+    and (every tree in trees { tree.targets.size > 0 })
+    and cannot_be_joined(links, trees)
 }
 
 // Every target and every link's end is a node, and no link that has to be paid for costs less than
@@ -128,6 +158,6 @@ pub spec fn is_well_formed(node_count: Int, links: [Link<Int>], targets: [Int]) 
   }
 }
 
-pub spec fn bill_for_all(links: [Link<Int>]) -> Int {
+pub spec fn bill_for_all<Node: Key>(links: [Link<Node>]) -> Int {
   links.sum(link => if link.is_built { 0 } else { link.cost })
 }

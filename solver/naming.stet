@@ -1,0 +1,58 @@
+// Gives named nodes the numbers that the solvers need, and puts the names back in a tree.
+
+part proofs/names
+
+import ../checks/rules {
+  are_good_trees, bill, bill_for_all, cannot_be_joined, charge, first_at, has_all, has_any,
+  has_no_dead_end, is_cheapest, is_good_tree, is_in_order, is_tree, is_within_twice, keep_order,
+  list_each_once, must_be_separate, share_out, touches,
+}
+import ../steiner { Link, Tree }
+
+// Node n is called `names[n]`.
+pub data Numbered<Node> { names: List<Node>, links: List<Link<Int>>, targets: List<Int> }
+
+pub fn number<Node: Key + Copy + Owned>(links: [Link<Node>], targets: [Node]) -> Numbered<Node> {
+  claim stands_for(result, links, targets) and result.names.size < 1 << 32
+
+  var numbers = Map<Node, Int>(), numbered_links = List<Link<Int>>(), numbered_targets = List<Int>()
+  numbered_links.reserve(links.size)
+  for at, link in links {
+    invariant counts_up(numbers) and are_numbered_links(numbers.keys(), numbered_links, links[..at])
+
+    from = number_of(edit numbers, link.from)
+    to = number_of(edit numbers, link.to)
+    numbered_links.push(Link { from, to, cost: link.cost, is_built: link.is_built })
+  }
+
+  for at, target in targets {
+    invariant counts_up(numbers) and are_numbered_links(numbers.keys(), numbered_links, links)
+    invariant are_named(numbers.keys(), numbered_targets, targets[..at])
+
+    numbered_targets.push(number_of(edit numbers, target))
+  }
+
+  Numbered { names: numbers.keys(), links: numbered_links, targets: numbered_targets }
+}
+
+fn number_of<Node: Key + Copy + Owned>(edit numbers: Map<Node, Int>, name: Node) -> Int {
+  proved require counts_up(numbers)
+  claim counts_up(numbers) and is_called(numbers.keys(), result, name)
+  claim numbers.size >= (old numbers).size
+    and every node in 0..(old numbers).size { numbers.keys()[node] == (old numbers).keys()[node] }
+
+  next = numbers.size
+  numbers.get_or_insert(name, next)
+}
+
+pub fn with_names<Node: Key + Copy + Owned>(tree: Tree<Int>, names: [Node]) -> Tree<Node> {
+  claim is_renamed(names, tree, result)
+
+  Tree {
+    targets: tree.targets.map(node => names[node]),
+    nodes: tree.nodes.map(node => names[node]),
+    links: tree.links,
+    cost: tree.cost,
+    is_exact: tree.is_exact,
+  }
+}
