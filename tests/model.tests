@@ -2,7 +2,7 @@
 
 import random
 import steiner { Link, Options, Plan }
-import ./puzzles { fault_in, random_puzzle }
+import ./puzzles { fault_in, fault_in_swaps, random_puzzle }
 import ./reference
 
 fn cost_of(links: [Link<Int>]) -> Int {
@@ -130,4 +130,8 @@ test "both of the reference's methods agree with trying every set of links" (see
 // test/sweep.stet does the same for many more graphs, and larger ones.
 test "graphs of several shapes cost what the reference says" (seed: Int) {
   expect fault_in(random_puzzle(seed, 20, 7)) == none
+}
+
+test "graphs with many targets get an answer, which more swaps never make worse" (seed: Int) {
+  expect fault_in_swaps(random_puzzle(seed, 80, 1).crowded(seed)) == none
 }

@@ -62,6 +62,27 @@ fn pairs(edit rng: random.Rng, shape: Shape, count: Int) -> List<(Int, Int)> {
   ends
 }
 
+// Moves the targets, so that there are too many both of them and of other nodes for the reference.
+pub fn Puzzle.crowded(self, seed: Int) -> Puzzle {
+  var rng = random.new(seed)
+  Puzzle {
+    ..self,
+    targets: List.filled_by(@node_count / (1 + rng.below(5)), _ => rng.below(@node_count)),
+  }
+}
+
+// Says what's wrong with the trees that `connect` gives as it's allowed more swaps.
+pub fn fault_in_swaps(puzzle: Puzzle) -> Text? {
+  Puzzle { node_count, links, targets } = puzzle
+  costs = [20, 2, 1, 0].map(swap_rounds => {
+    steiner.connect(node_count, links, targets, Options { exact_steps: 0, swap_rounds })
+      .trees()
+      .sum(tree => tree.cost)
+  })
+
+  if costs.is_sorted() { none } else { "more rounds cost more: {costs}" }
+}
+
 // Says what's wrong with the cost of a tree that `connect` gives, with a budget or without.
 pub fn fault_in(puzzle: Puzzle) -> Text? {
   Puzzle { node_count, links, targets } = puzzle
