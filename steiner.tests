@@ -127,3 +127,19 @@ test "named links with bad costs are refused, unless they're built" {
   expect connect_named([dear, Link { ..other, cost: -1 }], ["a", "b"]) fails :negative_cost(1)
   expect connect_named([dear, Link { ..other, cost: each(-1, 1), is_built: true }], ["a"]) succeeds
 }
+
+test "each group has the whole budget to itself" {
+  // One wheel takes about 13,000 steps, so this wouldn't do for twenty.
+  links = List
+    .filled_by(20, at => 7 * at)
+    .flat_map(first => wheel(6).map(one => link(first + one.from, first + one.to, one.cost)))
+  targets = List.filled_by(140, node => node).filter(node => node % 7 != 6)
+  trees = connect(140, links, targets, Options { exact_steps: 20_000 }).trees()
+  expect trees.map(tree => (tree.cost, tree.is_exact)) == List.filled(20, (600, true))
+}
+
+test "README.md's example gives what it says" {
+  built = Link { from: 2, to: 3, cost: 8, is_built: true }
+  tree = joined(4, [link(0, 1, 5), link(1, 2, 5), link(0, 3, 3), link(1, 3, 3), built], [0, 1, 2])
+  expect (tree.links, tree.cost, tree.is_exact) == ([2, 4, 3], 6, true)
+}
