@@ -191,6 +191,7 @@ spec fn is_acceptable(node_count: Int, links: [Link<Int>], targets: [Int]) -> Bo
 }
 
 fn find_problem(node_count: Size, links: [Link<Int>], targets: [Int]) -> Problem? {
+  claim never panics
   claim (result is none) == is_acceptable(node_count, links, targets)
 
   if node_count > max_node_count { return :too_many_nodes }

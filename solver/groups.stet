@@ -29,6 +29,8 @@ pub data Split { groups: List<Group>, group_of: List<Int?> }
 pub fn split(node_count: Int, edges: [Edge], targets: [Int]) -> Split {
   proved require every edge in edges { 0 <= edge.a < node_count and 0 <= edge.b < node_count }
   proved require every target in targets { 0 <= target < node_count }
+  proved require 0 <= node_count <= 1 << 32
+  claim never panics
   claim every group in result.groups { group.loses_nothing(edges) }
   claim are_parts(edges, targets, result.group_of, result.groups.size)
   claim every at in 0..result.groups.size {
@@ -54,6 +56,13 @@ pub fn split(node_count: Int, edges: [Edge], targets: [Int]) -> Split {
 // Returns each node's group, and how many there are.
 fn number_parts(node_count: Int, edges: [Edge], targets: [Int]) -> (List<Int?>, Int) {
   proved require every edge in edges { 0 <= edge.a < node_count and 0 <= edge.b < node_count }
+  proved require every target in targets { 0 <= target < node_count }
+  proved require 0 <= node_count <= 1 << 32
+  claim never panics
+  claim result.1 >= 0 and every own in result.0 {
+    if own is some(at) { 0 <= at < result.1 }
+  }
+
   claim result.0.size == node_count and are_parts(edges, targets, result.0, result.1)
 
   var joined = UnionFind.new()
@@ -66,6 +75,7 @@ fn number_parts(node_count: Int, edges: [Edge], targets: [Int]) -> (List<Int?>, 
   }
 
   roots = joined.labels(node_count)
+  prove every node in 0..node_count { roots[node] <= node }
   var group_at_root = List<Int?>.filled(node_count, none), count = 0
   spec var leaders: [Int] = []
   for position, target in targets {
@@ -112,7 +122,7 @@ fn add_nodes(edit groups: [Group], group_of: [Int?]) -> List<Int> {
     edit group = groups[group_of[node] else continue]
     renumbered[node] = group.nodes.size
     group.nodes.push(node)
-    group.instance.node_count += 1
+    group.instance.node_count = group.nodes.size
   }
 
   renumbered
