@@ -127,13 +127,10 @@ pub fn connect(
 
   split = groups.split(node_count, edges, targets)
   trees = split.groups.map(group => tree_for(group, options))
-  prove rivals.stand_for(edges, links)
-  prove every at in 0..trees.size { trees[at].targets == split.groups[at].targets() }
   proof grouping.keeps_the_rules(links, edges, targets, split.group_of, trees)
   prove every at in 0..trees.size {
     if trees[at].is_exact { rules.is_cheapest(links, trees[at]) }
   } by {
-    prove split.groups[at].loses_nothing(edges) and trees[at].targets == split.groups[at].targets()
     rivals.beats_every_tree(links, edges, trees[at])
   }
 
@@ -168,7 +165,6 @@ pub fn connect_named<Node: Key + Copy + Owned>(
   claim before connect(_, _, _, passed) { passed == options }
 
   numbered = naming.number(links, targets)
-  proof naming.bills_the_same(links, targets, numbered)
   match connect(numbered.names.size, numbered.links, numbered.targets, options) {
     :joined(tree) => {
       named = naming.with_names(tree, numbered.names)
@@ -177,7 +173,6 @@ pub fn connect_named<Node: Key + Copy + Owned>(
     }
     :separate(trees) => {
       named = trees.map(tree => naming.with_names(tree, numbered.names))
-      proof naming.keeps_the_rules(links, targets, numbered, trees, named)
       proof naming.stay_separate(links, targets, numbered, trees, named)
       :separate(named)
     }

@@ -186,7 +186,6 @@ proof fn travels_up_stems(
 
   stem = count - 1
   if first < stem < end {
-    prove tree.nodes.has(drawing.stems[first].target) and tree.nodes.has(drawing.stems[stem].target)
     travels_between_nodes(links, tree, drawing, stem, tree.links.size)
 
     // The tree has both of those targets, and between them this coordinate falls by a whole stem.

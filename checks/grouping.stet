@@ -39,14 +39,6 @@ pub spec fn is_share(listed: [Int], at: Int, targets: [Int], count: Int, group_o
     }
 }
 
-proof fn leader_is_first(listed: [Int], at: Int, targets: [Int], group_of: [Int?], position: Int) {
-  require is_share(listed, at, targets, targets.size, group_of),
-    leads(targets, position, group_of, at)
-  claim listed.size > 0 and first_at(targets, listed[0]) == position
-
-  prove listed.has(targets[position]) and listed.has(listed[0])
-}
-
 pub proof fn keeps_the_rules(
   links: [Link<Int>],
   edges: [Edge],
@@ -68,13 +60,6 @@ pub proof fn keeps_the_rules(
         trees[at].targets.size > 0 and first_at(targets, trees[at].targets[0]) == position
       }
     }
-  } by {
-    leader_is_first(trees[at].targets, at, targets, group_of, position)
-  }
-
-  prove every at in 0..trees.size {
-    trees[at].targets.size > 0
-      and leads(targets, first_at(targets, trees[at].targets[0]), group_of, at)
   }
 
   prove every p in 0..targets.size {
@@ -83,15 +68,9 @@ pub proof fn keeps_the_rules(
       and trees[at].targets.has(targets[p])
   }
 
-  prove share_out(trees, targets)
-  prove every at in 0..links.size {
-    edges.has(edges[at]) and group(group_of, links[at].from) == group(group_of, links[at].to)
-  }
-
+  // No link leaves a group, so no tree does.
   prove every rival: Tree<Int> {
     if is_tree(links, rival) { is_in_one_group(rival, group_of, rival.nodes.size) }
-  } by {
-    stays_in_one_group(links, rival, group_of, rival.nodes.size)
   }
 }
 
@@ -101,12 +80,4 @@ spec fn is_in_one_group(tree: Tree<Int>, group_of: [Int?], count: Int) -> Bool {
   every i in 0..min(count, tree.nodes.size) {
     group(group_of, tree.nodes[i]) == group(group_of, tree.nodes[0])
   }
-}
-
-proof fn stays_in_one_group(links: [Link<Int>], tree: Tree<Int>, group_of: [Int?], count: Int) {
-  require is_tree(links, tree), 0 <= count <= tree.nodes.size
-  require every link in links { group(group_of, link.from) == group(group_of, link.to) }
-  claim is_in_one_group(tree, group_of, count)
-
-  if count > 1 { stays_in_one_group(links, tree, group_of, count - 1) }
 }

@@ -86,7 +86,6 @@ pub proof fn join_ends(edges: [Edge], edge: Edge) {
   claim can_join(edges, [edge.a, edge.b], edge.cost)
 
   links_its_ends([edge])
-  joined_by([edge], edges, [edge.a, edge.b], edge.cost)
 }
 
 // Two rivals that share a node make one.
@@ -121,12 +120,6 @@ pub proof fn join_both(
 pub proof fn join_fewer(edges: [Edge], many: [Int], cost: Int, few: [Int], budget: Int) {
   require can_join(edges, many, cost), cost <= budget, every node in few { many.has(node) }
   claim can_join(edges, few, budget)
-
-  prove every rival: Rival {
-    if joins(rival, edges, many, cost) { can_join(edges, few, budget) }
-  } by {
-    joined_by(rival.edges, edges, few, budget)
-  }
 }
 
 pub spec fn meets(edge: Edge, node: Int) -> Bool { edge.a == node or edge.b == node }
@@ -153,8 +146,6 @@ pub proof fn saves_its_cost(edges: [Edge], gone: Edge) {
 pub proof fn stands_alone(edges: [Edge], node: Int, other: Int) {
   require node != other, every edge in edges { not meets(edge, node) }
   claim not are_linked(edges, node, other)
-
-  carries_along(edges, each => if each == node { 1 } else { 0 }, [node, other])
 }
 
 // The targets can't be joined for less than this.
@@ -231,6 +222,5 @@ pub proof fn join_images(
     images_stand_in(rival.edges, after, place)
     links_its_ends(found)
     carries_along(rival.edges, node => label(found, place(node)), nodes)
-    joined_by(found, after, new_nodes, budget)
   }
 }

@@ -2,7 +2,7 @@
 
 import ../solver/instance { Edge }
 import ../steiner { Link, Tree }
-import ./joining { are_linked, can_join, cost_of, joined_by, links_its_ends }
+import ./joining { are_linked, can_join, cost_of, links_its_ends }
 import ./rules { bill, charge, has_all, is_cheapest, is_tree }
 
 pub spec fn stand_for(edges: [Edge], links: [Link<Int>]) -> Bool {
@@ -26,7 +26,6 @@ proof fn links_its_nodes(links: [Link<Int>], edges: [Edge], tree: Tree<Int>, cou
   if count > 1 {
     links_its_nodes(links, edges, tree, count - 1)
     links_its_ends(edges_at(edges, tree.links))
-    prove edges_at(edges, tree.links)[count - 2] == edges[tree.links[count - 2]]
   }
 }
 
@@ -36,7 +35,6 @@ pub proof fn tree_joins(links: [Link<Int>], edges: [Edge], tree: Tree<Int>, targ
 
   links_its_nodes(links, edges, tree, tree.nodes.size)
   prove cost_of(edges_at(edges, tree.links)) == bill(links, tree.links)
-  joined_by(edges_at(edges, tree.links), edges, targets, bill(links, tree.links))
 }
 
 // No edges join the tree's targets for less than its cost.

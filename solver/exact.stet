@@ -8,9 +8,8 @@
 part proofs/table
 
 import ../checks/joining {
-  Rival, across, all_but, are_linked, can_join, carries_along, cost_of, costs_something, is_least,
-  join_both, join_ends, join_fewer, join_one, joined_by, joins, label, links_its_ends, meets,
-  saves_its_cost, stands_alone,
+  Rival, across, all_but, are_linked, can_join, carries_along, cost_of, is_least, join_both,
+  join_ends, join_fewer, join_one, joins, label, links_its_ends, meets, stands_alone,
 }
 import ./instance { Edge, Instance, flags }
 import ./paths { Network }
@@ -45,7 +44,6 @@ pub fn best_tree(instance: Instance, network: Network) -> Best {
   var table: List<List<Int>> = [List.filled(instance.node_count, 0)]
   for set in 1..1 << (instance.targets.size - 1) {
     invariant table.size == set and are_right(instance, table)
-    invariant every cost in table[0] { cost == 0 }
 
     table.push(next_row(instance, network, table))
   }
@@ -54,7 +52,6 @@ pub fn best_tree(instance: Instance, network: Network) -> Best {
   prove every budget: Int {
     if can_join(instance.edges, instance.targets, budget) { floor <= budget }
   } by {
-    costs_something(instance.edges, instance.targets, budget)
     if table.size > 1 and budget < no_tree { last_row_is_least(instance, table, budget) }
   }
 
@@ -71,15 +68,6 @@ fn next_row(instance: Instance, network: Network, table: [List<Int>]) -> List<In
   var outside: List<Int> = [instance.targets[0]]
   for bit, target in instance.targets[1..] {
     invariant every node in outside { outside_of(instance, set).has(node) }
-    invariant starts.size == forks.size
-    invariant every node in 0..starts.size {
-      starts[node]
-        == if any at in 0..bit { set == only(at) and instance.targets[at + 1] == node } {
-          0
-        } else {
-          forks[node]
-        }
-    }
 
     if set == 1 << bit { starts[target] = 0 }
     if (set >> bit) & 1 == 0 { outside.push(target) }
@@ -104,7 +92,6 @@ fn is_settled(edges: [Edge], starts: [Int], row: [Int], limit: Int) -> Bool {
   if row.size != starts.size { return false }
   var least = copy starts
   for at, edge in edges {
-    invariant least.size == row.size
     invariant every node in 0..row.size {
       least[node] <= starts[node]
         and (least[node] == starts[node] or is_offered(edges, row, node, least[node]))

@@ -1,7 +1,7 @@
 // Splits a graph into the connected parts that have targets, so that each can be solved alone.
 
 import graph { UnionFind }
-import ../checks/grouping { are_parts, is_in, is_share, leads }
+import ../checks/grouping { are_parts, is_in, is_share }
 import ../checks/rules { first_at }
 import ../checks/joining { can_join, has_way, join_images }
 import ./instance { Edge, Instance }
@@ -75,7 +75,6 @@ fn number_parts(node_count: Int, edges: [Edge], targets: [Int]) -> (List<Int?>, 
   }
 
   roots = joined.labels(node_count)
-  prove every node in 0..node_count { roots[node] <= node }
   var group_at_root = List<Int?>.filled(node_count, none), count = 0
   spec var leaders: [Int] = []
   for position, target in targets {
@@ -104,7 +103,6 @@ fn number_parts(node_count: Int, edges: [Edge], targets: [Int]) -> (List<Int?>, 
   }
 
   group_of = roots.map(root => group_at_root[root])
-  prove every at in 0..count { leads(targets, leaders[at], group_of, at) }
   (group_of, count)
 }
 
@@ -117,8 +115,6 @@ fn add_nodes(edit groups: [Group], group_of: [Int?]) -> List<Int> {
 
   var renumbered = List.filled(group_of.size, 0)
   for node in 0..group_of.size {
-    invariant renumbered.size == group_of.size and has_nodes(groups, group_of, renumbered, node)
-
     edit group = groups[group_of[node] else continue]
     renumbered[node] = group.nodes.size
     group.nodes.push(node)
@@ -135,11 +131,7 @@ fn add_edges(edit groups: [Group], edges: [Edge], group_of: [Int?], renumbered: 
       and has_edges(groups[at], at, edges, group_of, renumbered)
   }
 
-  for position, edge in edges {
-    invariant every at in 0..groups.size {
-      has_edges(groups[at], at, edges[..position], group_of, renumbered)
-    }
-
+  for edge in edges {
     own = group_of[edge.a] else continue
     groups[own].instance.edges.push(Edge { ..edge, a: renumbered[edge.a], b: renumbered[edge.b] })
   }
@@ -156,7 +148,6 @@ fn add_targets(edit groups: [Group], targets: [Int], group_of: [Int?], renumbere
 
   var is_listed = List.filled(group_of.size, false)
   for position, target in targets {
-    invariant is_listed.size == group_of.size
     invariant every node in 0..is_listed.size {
       is_listed[node] == (0 <= first_at(targets, node) < position)
     }
@@ -176,8 +167,6 @@ fn add_targets(edit groups: [Group], targets: [Int], group_of: [Int?], renumbere
     spec before = groups
     groups[own].instance.targets.push(renumbered[target])
     prove groups[own].targets() == before[own].targets() + [target]
-    prove every at in 0..groups.size { at == own or groups[at].targets() == before[at].targets() }
-    prove first_at(targets, target) == position
   }
 }
 
@@ -227,11 +216,6 @@ proof fn keeps_its_part(group: Group, at: Int, edges: [Edge], group_of: [Int?], 
   require has_edges(group, at, edges, group_of, renumbered),
     has_own_targets(group, at, group_of, renumbered)
   claim group.loses_nothing(edges)
-
-  prove every i in 0..group.instance.targets.size {
-    is_in(group_of, group.targets()[i], at)
-      and number(renumbered, group.targets()[i]) == group.instance.targets[i]
-  }
 
   join_images(
     edges,

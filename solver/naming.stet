@@ -3,9 +3,8 @@
 part proofs/names
 
 import ../checks/rules {
-  are_good_trees, bill, bill_for_all, cannot_be_joined, charge, first_at, has_all, has_any,
-  has_no_dead_end, is_cheapest, is_good_tree, is_in_order, is_tree, is_within_twice, keep_order,
-  list_each_once, must_be_separate, share_out, touches,
+  are_good_trees, bill, bill_for_all, first_at, has_all, has_any, has_no_dead_end, is_good_tree,
+  is_tree, keep_order, list_each_once, must_be_separate, share_out,
 }
 import ../steiner { Link, Tree }
 

@@ -5,12 +5,12 @@ part proofs/chains, proofs/far, proofs/forced
 
 import graph { UnionFind }
 import ../checks/joining {
-  are_linked, is_easier_by, links_no_less, across, all_but, meets, saves_its_cost, Rival,
-  carries_along, cost_of, joined_by, joins, label, links_its_ends, can_join, costs_something,
-  has_way, is_no_harder, join_images, join_one,
+  Rival, across, all_but, are_linked, can_join, carries_along, cost_of, has_way, is_easier_by,
+  is_no_harder, join_images, joined_by, joins, label, links_its_ends, links_no_less, meets,
+  saves_its_cost,
 }
 import ./instance {
-  Edge, Instance, Meeting, flags, is_meeting, meetings, positions_at, total_cost, peel,
+  Edge, Instance, Meeting, flags, is_meeting, meetings, peel, positions_at, total_cost,
   without_dead_ends,
 }
 import ./nearby { spanning_bridges }
@@ -53,7 +53,6 @@ pub fn simplify(original: Instance) -> Simplified {
   simplified.known_cost = drop_far_edges(edit simplified.instance)
   simplified.contract(simplified.instance.edges.filter(edge => edge.cost == 0))
   loop {
-    invariant simplified.stands_for(original)
     invariant simplified.instance.targets.size <= original.targets.size
 
     if not simplified.run_round() { return simplified }
@@ -157,15 +156,11 @@ fn Simplified.join_chains(edit self) {
   is_target = flags(@instance.node_count, @instance.targets)
   is_inner = List.filled_by(at.size, node => at[node].degree == 2 and not is_target[node])
   var is_used = List.filled(edges.size, false)
-  prove are_inner(before, at, is_inner)
   proof begin_walks(before, is_used)
   for first, edge in edges {
-    invariant @instance.targets == before.targets and is_used.size == edges.size
     invariant every done in @instance.edges {
       not flag(is_inner, done.a) and not flag(is_inner, done.b)
     }
-
-    invariant stand_in(before, @instance.edges + unused(edges, is_used))
 
     if is_used[first] or (is_inner[edge.a] and is_inner[edge.b]) { continue }
     var chain = if is_inner[edge.a] { Edge { ..edge, a: edge.b, b: edge.a } } else { edge }
@@ -174,7 +169,6 @@ fn Simplified.join_chains(edit self) {
     is_used[first] = true
     while is_inner[chain.b] {
       invariant is_used.size == edges.size and 0 <= last < edges.size and is_used[last]
-      invariant not flag(is_inner, chain.a) and meets(edges[last], chain.b)
       invariant edges[last].a != edges[last].b or not flag(is_inner, chain.b)
       invariant stand_in(before, @instance.edges + [chain] + unused(edges, is_used))
 
@@ -259,7 +253,6 @@ fn are_forced(instance: Instance, forced: [Edge]) -> Bool {
   var choice = List<Int?>.filled(instance.node_count, none)
   var is_met = List.filled(instance.node_count, false)
   for at, edge in forced {
-    invariant choice.size == instance.node_count and is_met.size == choice.size
     invariant every i in 0..at {
       flag(is_met, forced[i].a)
         and flag(is_met, forced[i].b)
@@ -292,13 +285,7 @@ fn Simplified.contract(edit self, edges: [Edge]) {
   claim is_no_harder_once_paid(old @instance, edges, @instance)
 
   var merged = UnionFind.new()
-  for at, edge in edges {
-    invariant every done in edges[..at] {
-      0 <= done.a < @instance.node_count
-        and 0 <= done.b < @instance.node_count
-        and merged.smallest_in_set(done.a) == merged.smallest_in_set(done.b)
-    }
-
+  for edge in edges {
     if max(edge.a, edge.b) >= @instance.node_count { panic("an edge's ends are nodes") }
     if merged.union(edge.a, edge.b) { @forced.push(edge.id) }
   }

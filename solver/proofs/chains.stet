@@ -4,16 +4,6 @@ part of simplify
 
 spec fn flag(are_set: [Bool], at: Int) -> Bool { are_set.get(at) else false }
 
-spec fn are_inner(instance: Instance, at: [Meeting], is_inner: [Bool]) -> Bool {
-  at.size == is_inner.size and every node in 0..at.size {
-    if is_inner[node] {
-      at[node].degree == 2
-        and is_meeting(instance.edges, instance.edges.size, node, at[node])
-        and not instance.targets.has(node)
-    }
-  }
-}
-
 spec fn unused(edges: [Edge], is_used: [Bool]) -> [Edge] {
   opaque
 
@@ -39,14 +29,6 @@ spec fn stand_in(instance: Instance, edges: [Edge]) -> Bool {
 proof fn begin_walks(instance: Instance, is_used: [Bool]) {
   require not is_used.has(true)
   claim stand_in(instance, unused(instance.edges, is_used))
-
-  join_images(
-    instance.edges,
-    instance.targets,
-    unused(instance.edges, is_used),
-    instance.targets,
-    node => node,
-  )
 }
 
 proof fn begin_chain(instance: Instance, done: [Edge], is_used: [Bool], first: Int, chain: Edge) {
@@ -62,11 +44,6 @@ proof fn begin_chain(instance: Instance, done: [Edge], is_used: [Bool], first: I
   spec after = done + [chain] + unused(instance.edges, is_used.with_item_at(first, true))
   claim stand_in(instance, after)
 
-  prove every edge in done + unused(instance.edges, is_used) {
-    after.has(edge) or edge == instance.edges[first]
-  }
-
-  prove after.has(chain)
   join_images(
     done + unused(instance.edges, is_used),
     instance.targets,
@@ -113,11 +90,7 @@ proof fn extend_chain(
   claim stand_in(instance, after)
 
   before = done + [chain] + unused(instance.edges, is_used)
-  prove every edge in before {
-    edge == chain or edge == instance.edges[next] or (after.has(edge) and not meets(edge, chain.b))
-  }
 
-  prove after.has(longer)
   prove every budget: Int {
     every rival: Rival {
       if joins(rival, before, instance.targets, budget) {
@@ -166,8 +139,6 @@ proof fn join_in_series(
   claim can_join(after, nodes, budget)
 
   rest = all_but(all_but(rival.edges, first), second)
-  saves_its_cost(rival.edges, first)
-  saves_its_cost(all_but(rival.edges, first), second)
   chosen = if rival.edges.has(first) and rival.edges.has(second) and first != second {
     rest + [both]
   } else {

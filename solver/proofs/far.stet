@@ -72,10 +72,6 @@ proof fn stays_below(
     0
   }
 
-  prove every edge in rival.edges {
-    if bottom(distance, edge) <= level < top(distance, edge) { ways_up.first() == edge }
-  }
-
   links_its_ends(low)
   carries_along(
     rival.edges,
@@ -129,6 +125,5 @@ proof fn stays_near(before: Instance, after: Instance, distance: [Int], known_co
     }
   } by {
     climbs_twice(before, after, distance, rival, budget, known_cost / 2 + 1)
-    prove climb(rival.edges, distance, known_cost / 2 + 1) <= cost_of(rival.edges)
   }
 }

@@ -134,9 +134,6 @@ proof fn pays_for_some(instance: Instance, forced: [Edge], count: Int, budget: I
     before = with_free(instance.edges, forced[..count - 1])
     after = with_free(instance.edges, forced[..count])
     left = budget - cost_of(forced[..count - 1])
-    prove after == before + [as_free(chosen)]
-    prove is_fresh(instance, forced, count - 1)
-    prove can_be_swapped_in(before, instance.targets, chosen)
     prove every rival: Rival {
       if joins(rival, before, instance.targets, left) {
         can_join(after, instance.targets, left - chosen.cost)
@@ -156,6 +153,5 @@ proof fn pays_for_all(instance: Instance, forced: [Edge]) {
     }
   } by {
     pays_for_some(instance, forced, forced.size, budget)
-    costs_something(with_free(instance.edges, forced), instance.targets, budget - cost_of(forced))
   }
 }

@@ -60,18 +60,6 @@ pub proof fn bills_the_same<Node: Key>(
     == every link in numbered.links { link.is_built or link.cost >= 0 }
 }
 
-proof fn charges_the_same<Node: Key>(
-  names: [Node],
-  numbered: [Link<Int>],
-  links: [Link<Node>],
-  used: [Int],
-) {
-  require are_numbered_links(names, numbered, links)
-  claim bill(numbered, used) == bill(links, used)
-
-  sum_same(used, at => charge(numbered, at), at => charge(links, at))
-}
-
 // A name that the graph doesn't have is given the number -1.
 spec fn with_numbers<Node: Key>(names: [Node], rival: Tree<Node>) -> Tree<Int> {
   Tree {
@@ -97,19 +85,6 @@ proof fn numbers_a_rival<Node: Key>(
   claim every node, name in numbered.names {
     if rival.nodes.has(name) { image.nodes.has(node) }
   }
-
-  charges_the_same(numbered.names, numbered.links, links, rival.links)
-  prove every node, name in numbered.names { first_at(numbered.names, name) == node }
-  prove every i in 0..rival.nodes.size {
-    image.nodes[i] == first_at(numbered.names, rival.nodes[i])
-  }
-
-  prove every i in 1..rival.nodes.size {
-    is_called(numbered.names, image.nodes[i], rival.nodes[i])
-  } by {
-    prove 0 <= rival.links[i - 1] < links.size
-      and touches(links, rival.links[i - 1], rival.nodes[i])
-  }
 }
 
 proof fn has_the_same<Node: Key>(names: [Node], nodes: [Int], named: [Node]) {
@@ -134,7 +109,6 @@ proof fn keeps_its_shape<Node: Key>(
   claim has_all(named, named.targets)
   claim has_no_dead_end(links, named)
 
-  has_the_same(numbered.names, tree.nodes, named.nodes)
   has_the_same(numbered.names, tree.targets, named.targets)
 }
 
@@ -151,7 +125,6 @@ proof fn stays_good<Node: Key>(
   claim is_good_tree(links, named)
 
   keeps_its_shape(links, targets, numbered, tree, named)
-  charges_the_same(numbered.names, numbered.links, links, tree.links)
   prove every rival: Tree<Node> {
     if is_tree(links, rival) and has_all(rival, named.targets) {
       named.cost <= 2 * bill(links, rival.links)
@@ -159,7 +132,6 @@ proof fn stays_good<Node: Key>(
     }
   } by {
     numbers_a_rival(links, targets, numbered, rival)
-    prove has_all(with_numbers(numbered.names, rival), tree.targets)
   }
 }
 
@@ -226,7 +198,5 @@ pub proof fn stay_separate<Node: Key>(
     }
   } by {
     numbers_a_rival(links, targets, numbered, rival)
-    prove has_any(with_numbers(numbered.names, rival), trees[i].targets)
-    prove has_any(with_numbers(numbered.names, rival), trees[j].targets)
   }
 }

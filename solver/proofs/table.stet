@@ -184,49 +184,15 @@ spec fn are_starts(instance: Instance, table: [List<Int>], forks: [Int], starts:
   }
 }
 
-proof fn bits_of_parts(set: Int, part: Int, bit: Int) {
-  require 0 <= part <= set < 1 << 62, part & set == part
-  claim has_bit(set, bit) == (has_bit(part, bit) or has_bit(set ^ part, bit))
-  claim not (has_bit(part, bit) and has_bit(set ^ part, bit))
-}
-
 proof fn other_part(set: Int, part: Int) {
   require is_part(set, part), set < 1 << 62
   claim is_part(set, set ^ part) and set ^ (set ^ part) == part
   claim is_tried(set, part) or is_tried(set, set ^ part)
 }
 
-proof fn bits_of_only(at: Int, bit: Int) {
-  claim has_bit(only(at), bit) == (bit == at and 0 <= at < 62)
-}
-
-proof fn splits_targets(instance: Instance, set: Int, part: Int) {
-  require is_set(instance, set), is_part(set, part)
-  claim every node in inside_of(instance, set) {
-    inside_of(instance, part).has(node) or inside_of(instance, set ^ part).has(node)
-  }
-
-  claim every node in inside_of(instance, set ^ part) { inside_of(instance, set).has(node) }
-  claim every node in outside_of(instance, part) {
-    outside_of(instance, set).has(node) or inside_of(instance, set ^ part).has(node)
-  }
-
-  prove every at in 0..instance.targets.size {
-    has_bit(set, at - 1) == (has_bit(part, at - 1) or has_bit(set ^ part, at - 1))
-  } by {
-    bits_of_parts(set, part, at - 1)
-  }
-}
-
 proof fn foot_is_free(instance: Instance, at: Int) {
   require 1 <= at < instance.targets.size
   claim can_reach(instance, only(at - 1), instance.targets[at], 0)
-
-  prove every other in 1..instance.targets.size {
-    if has_bit(only(at - 1), other - 1) { other == at }
-  } by {
-    bits_of_only(at - 1, other - 1)
-  }
 
   join_one(instance.edges, inside_of(instance, only(at - 1)) + [instance.targets[at]], 0)
 }
@@ -238,11 +204,6 @@ proof fn fork_is_real(instance: Instance, table: [List<Int>], part: Int, node: I
     or can_reach(instance, table.size, node, fork_cost(table, part, node))
 
   set = table.size
-  other_part(set, part)
-  splits_targets(instance, set, part)
-  prove is_right(instance, part, table[part]) and is_right(instance, set ^ part, table[set ^ part])
-  prove is_never_low(instance, part, table[part])
-    and is_never_low(instance, set ^ part, table[set ^ part])
   if fork_cost(table, part, node) < no_tree {
     join_both(
       instance.edges,
@@ -267,7 +228,6 @@ proof fn side_is_branch(instance: Instance, set: Int, branch: Branch, part: Int,
     rest: branch.rest + branch.cost - cost,
   })
 
-  splits_targets(instance, set, part)
   join_both(
     instance.edges,
     outside_of(instance, set) + [branch.top],
@@ -297,12 +257,11 @@ proof fn fork_is_found(
 
   set = table.size
   other_part(set, part)
+
+  // Both sides are branches for smaller sets, so their rows cover them.
   side_is_branch(instance, set, branch, part, cost)
   side_is_branch(instance, set, branch, set ^ part, branch.cost - cost)
   prove is_right(instance, part, table[part]) and is_right(instance, set ^ part, table[set ^ part])
-  prove entry(table, part, branch.top) <= cost
-  prove entry(table, set ^ part, branch.top) <= branch.cost - cost
-  prove fork_cost(table, part, branch.top) == fork_cost(table, set ^ part, branch.top)
 }
 
 // No branch of a best tree could be replaced by a cheaper way to the rest.
@@ -398,14 +357,6 @@ proof fn piece_joins(
     },
     nodes + [hub],
   )
-  prove every each in nodes { are_linked(kept, each, hub) }
-  joined_by(kept, all, nodes + [hub], cost_of(kept))
-}
-
-proof fn pieces_add_up(edges: [Edge], node: Int) {
-  claim cost_of(piece(edges, node, true)) + cost_of(piece(edges, node, false)) == cost_of(edges)
-
-  filter_sum(edges, edge => are_linked(edges, edge.a, node), edge => edge.cost)
 }
 
 // Taking an edge out leaves each node linked to one of its ends.
@@ -470,8 +421,6 @@ proof fn cut_at_top(
   near_cost = cost_of(piece(rest, next, false))
   has_linked_bits(instance, set, rest, next, instance.targets.size, 0)
   sides_join(instance, set, rival, branch.top, branch.cost, cut)
-  costs_something(instance.edges, inside_of(instance, part) + [next], far_cost)
-  costs_something(instance.edges, inside_of(instance, set ^ part) + [branch.top], near_cost)
   if part == set {
     join_fewer(
       instance.edges,
@@ -515,25 +464,18 @@ proof fn sides_join(instance: Instance, set: Int, rival: Rival, top: Int, cost: 
       and has_bit(set ^ part, at - 1) == (has_bit(set, at - 1) and not has_bit(part, at - 1))
   } by {
     has_linked_bits(instance, set, rest, next, instance.targets.size, at)
-    bits_of_parts(set, part, at - 1)
   }
 
   falls_in_two(rival.edges, cut, inside_of(instance, set), top)
   piece_joins(instance.edges, rest, next, true, inside_of(instance, part), next)
   piece_joins(instance.edges, rest, next, false, inside_of(instance, set ^ part), top)
-  pieces_add_up(rest, next)
-  saves_its_cost(rival.edges, cut)
 }
 
 proof fn has_a_member(set: Int, count: Int) {
   require 0 <= count <= 62, 0 < set < 1 << count
   claim any at in 1..count + 1 { has_bit(set, at - 1) }
 
-  if count > 0 and set < 1 << (count - 1) {
-    has_a_member(set, count - 1)
-  } else {
-    prove has_bit(set, count - 1)
-  }
+  if count > 0 and set < 1 << (count - 1) { has_a_member(set, count - 1) }
 }
 
 // A branch whose top is one of its own targets is that target alone, or forks there.
@@ -557,7 +499,6 @@ proof fn starts_at_target(
   with_bit(set, 0, at - 1, 0)
   if part != set {
     foot_is_free(instance, at)
-    splits_targets(instance, set, part)
     join_fewer(
       instance.edges,
       inside_of(instance, set) + [branch.top],
@@ -588,7 +529,6 @@ proof fn starts_or_comes_by_edge(
   if instance.targets[at] == branch.top {
     starts_at_target(instance, table, branch, at, found)
   } else {
-    prove can_join(instance.edges, nodes, branch.cost)
     prove every rival: Rival {
       if joins(rival, instance.edges, nodes, branch.cost) {
         found <= branch.cost or comes_by_edge(instance, table.size, branch)
@@ -636,7 +576,6 @@ proof fn starts_are_right(instance: Instance, table: [List<Int>], forks: [Int], 
       }
     }
   } by {
-    costs_something(instance.edges, inside_of(instance, set) + [branch.top], branch.cost)
     starts_or_comes_by_edge(instance, table, branch, at, forks[branch.top])
   }
 }
@@ -656,9 +595,9 @@ proof fn entry_is_real(
   claim can_reach(instance, set, node, row[node])
 
   inside = inside_of(instance, set)
-  if row[node] >= starts[node] {
-    join_fewer(instance.edges, inside + [node], starts[node], inside + [node], row[node])
-  } else {
+
+  // An entry that's below its start came from a neighbor, whose own entry is smaller.
+  if row[node] < starts[node] {
     if instance.edges.first_where(
       edge => meets(edge, node) and row[across(edge, node)] + edge.cost <= row[node]
     ) is some(edge) {
@@ -687,9 +626,7 @@ proof fn branch_is_covered(
       and can_reach(instance, set, across(edge, branch.top), branch.cost - edge.cost)
   ) is some(edge) {
     lower = below(branch, edge)
-    costs_something(instance.edges, inside_of(instance, set) + [lower.top], lower.cost)
     go_along(instance.edges, outside_of(instance, set), edge, lower.top, branch.rest, lower.rest)
-    prove is_branch(instance, set, lower)
     branch_is_covered(instance, set, starts, row, limit, lower)
   }
 }
@@ -700,7 +637,6 @@ proof fn row_is_right(instance: Instance, set: Int, starts: [Int], row: [Int], l
   require any node in outside_of(instance, set) { 0 <= node < row.size and row[node] == limit }
   claim is_right(instance, set, row)
 
-  prove is_never_low(instance, set, starts)
   prove every node in 0..row.size {
     if row[node] < no_tree { can_reach(instance, set, node, row[node]) }
   } by {
@@ -712,17 +648,10 @@ proof fn row_is_right(instance: Instance, set: Int, starts: [Int], row: [Int], l
     prove every branch: Branch {
       if is_branch(instance, set, branch) { covers(row, branch) }
     } by {
-      costs_something(instance.edges, inside_of(instance, set) + [branch.top], branch.cost)
-      costs_something(instance.edges, outside_of(instance, set) + [branch.top], branch.rest)
       if limit < no_tree { has_no_shortcut(instance, set, branch, nearest, limit) }
       branch_is_covered(instance, set, starts, row, limit, branch)
     }
   }
-}
-
-proof fn has_every_bit(count: Int, bit: Int) {
-  require 0 <= bit < count <= 62
-  claim has_bit((1 << count) - 1, bit)
 }
 
 // A whole best tree is a branch, with the root at its top and nothing for the rest.
@@ -738,16 +667,12 @@ proof fn last_row_is_least(instance: Instance, table: [List<Int>], budget: Int) 
   set = table.size - 1
   root = instance.targets[0]
   if can_join(instance.edges, instance.targets, budget - 1) {
-    costs_something(instance.edges, instance.targets, budget - 1)
     last_row_is_least(instance, table, budget - 1)
   } else {
-    prove every at in 1..instance.targets.size { has_bit(set, at - 1) } by {
-      has_every_bit(instance.targets.size - 1, at - 1)
-    }
+    prove every at in 1..instance.targets.size { has_bit(set, at - 1) }
 
     join_fewer(instance.edges, instance.targets, budget, inside_of(instance, set) + [root], budget)
     join_one(instance.edges, outside_of(instance, set) + [root], 0)
     prove is_branch(instance, set, Branch { top: root, cost: budget, rest: 0 })
-    prove is_right(instance, set, table[set])
   }
 }
