@@ -12,6 +12,8 @@
 4. If the answer says that it's exact, there's no cheaper tree.
 5. The cost that I'm told is what the tree's links add up to, and I don't pay again for one that's already built.
 6. My targets are only split into groups when no links could join them, and none of them goes missing.
+7. A group of up to five targets always gets an exact tree.
+8. If my input is valid, I get an answer.
 
 ## Other rules that a user would notice
 - With no targets, the result is one empty tree, which is exact and costs nothing.

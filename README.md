@@ -41,19 +41,39 @@ A `Tree` has its `targets`, its `nodes`, its `links` (as positions in your list)
 2. If five targets or fewer are left, it finds the best tree (Dreyfus and Wagner's method). It does so for more if that fits in `Options.exact_steps`. The default allows a few seconds at most, which covers about 16 targets among 100 nodes, or 11 among 10,000. Each further target takes two to three times as much.
 3. Otherwise it joins nearby targets (Mehlhorn's method), and then swaps paths for cheaper ones, for up to `Options.swap_rounds` rounds. `is_exact` is then false, though the tree may happen to be the best.
 
-On a grid of a million nodes and two million links, 5 targets take about a second, and 10,000 take about 8 seconds. Either needs under 500 MB.
+On a grid of a million nodes and two million links, 5 targets take 1 to 3 seconds, and 10,000 take 8 to 23, depending on the machine. Either needs under 500 MB.
 
 ## What's proved, checked and tested
-**Proved:** `connect` fails for the bad input that's listed above, and for nothing else.
+These are for both `connect` and `connect_named`, and are about the calls that return. checks/rules.stet defines their words.
 
-**Checked on every call.** The solvers aren't proved. `connect` checks their answer, and panics if it's wrong. It's proved that in any answer that gets past those checks:
+**Proved:**
+- A call fails for the bad input that's listed above, and for nothing else.
+- Each target is listed once, in one group, however often you gave it. No group has a target that you didn't ask for.
+- Groups, and the targets in each, are in the order that you first gave them.
+- Groups are separate only if no tree could join any two of them.
+- A group of up to five targets is always marked exact.
+- `connect_named` loses none of these rules, or the ones below, between names and numbers, and it passes your options on. That's proved for names that are `Text`, `Int` or `(Int, Int)`. Other types run the same code.
+
+**Checked on every call.** The code that builds a tree isn't proved. Its answer is checked, and the call panics if it's wrong. It's proved that in any answer that gets past those checks:
 - Each tree is made of your links, is connected, has no loop, and has all of its group's targets.
 - Each leaf is a target.
 - The cost is the sum of the tree's links, with the built ones free.
 - The cost is at most twice that of any tree that joins the group's targets.
-- Every target is in a group, and no group has a target that you didn't ask for.
-- Groups are separate only if no tree could join any two of them.
+- If a tree says that it's exact, no tree joins its targets for less. Simplifying and the exact method work out a cost that no tree of your graph is below, and the tree is checked against that. Their shortest-path searches, and their choice of the links that a best tree has to have, are checked as they go.
 
-checks/rules.stet defines those words.
+**Only tested:**
+- That a valid input gets an answer, and not a panic or an endless loop. The proof of no panics covers just `connect`'s check of its input and its split into groups. The tests try every graph of 4 or 5 nodes with a few costs, over 100,000 random graphs of five shapes, and graphs of a million nodes.
+- That more than five targets are solved exactly if that fits `exact_steps`, and that swapping finds the cheaper paths within `swap_rounds`.
+- Which `Problem` is reported, and the place that it names.
+- That a tree's nodes begin with its first target, and not with another of them.
 
-**Only tested:** that a tree marked exact is the best, that the checks always pass, that swapping finds the cheaper paths, the order of groups and targets, and `connect_named`'s translation between names and numbers. The tests compare the package with brute force on small graphs, and run it on large graphs of several shapes.
+The tests take the optimum from brute force on small graphs, and from two textbook methods in tests/reference.stet on up to about 130 nodes. `stet test --scripts` runs all but the four slowest graphs, which are in slow/large.stet.
+
+## Where the proofs are
+| Rule | Files |
+|-|-|
+| A tree's shape and cost | checks/shape.stet |
+| At most twice the optimum | checks/bound.stet and checks/bound_proof.stet |
+| Exact means the best | Start with checks/joining.stet. solver/proofs/ has the exact method's `table`, and the `far`, `chains` and `forced` steps of simplifying. checks/rivals.stet carries the result back to your links. |
+| Groups | solver/groups.stet and checks/grouping.stet |
+| Names | solver/proofs/names.stet and proved.stet |
