@@ -173,6 +173,9 @@ pub fn connect_named<Node: Key + Copy + Owned>(
     }
     :separate(trees) => {
       named = trees.map(tree => naming.with_names(tree, numbered.names))
+
+      // As for one tree, and no named links could join the groups either.
+      proof naming.keeps_the_rules(links, targets, numbered, trees, named)
       proof naming.stay_separate(links, targets, numbered, trees, named)
       :separate(named)
     }
