@@ -1,3 +1,5 @@
+import tasks
+
 fn link(from: Int, to: Int, cost: Int) -> Link<Int> { Link { from, to, cost } }
 
 fn joined(node_count: Size, links: [Link<Int>], targets: [Int]) -> Tree<Int> {
@@ -47,6 +49,15 @@ test "costs may add up to the limit, and built links don't count toward it" {
   built = Link { from: 2, to: 3, cost: Int.max_value(), is_built: true }
   expect joined(4, [dear, link(1, 2, 1), built], [0, 3]).cost == max_total_cost
   expect connect(3, [dear, link(1, 2, each(2, Int.max_value()))], [0, 2]) fails :costs_too_large
+}
+
+test "nodes may be numbered up to the limit, and the unused numbers take no memory" {
+  last = max_node_count - 1
+  tree = tasks.isolated(
+    limits: tasks.Limits { memory: 16 << 20 },
+    () => joined(max_node_count, [link(0, last, 7)], [last, 0]),
+  )
+  expect (tree.nodes, tree.links, tree.cost) == ([last, 0], [0], 7)
 }
 
 test "a problem says what's wrong" {
