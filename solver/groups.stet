@@ -25,11 +25,13 @@ pub spec fn Group.loses_nothing(self, edges: [Edge]) -> Bool {
 // them, or none if it's cut off from every target.
 pub data Split { groups: List<Group>, group_of: List<Int?> }
 
-// A target that repeats is kept once.
+// A target that repeats is kept once. Every node takes up memory, here and in the later steps, so
+// there can't be more of them than the edges and targets could mention.
 pub fn split(node_count: Int, edges: [Edge], targets: [Int]) -> Split {
   proved require every edge in edges { 0 <= edge.a < node_count and 0 <= edge.b < node_count }
   proved require every target in targets { 0 <= target < node_count }
   proved require 0 <= node_count <= 1 << 32
+  proved require node_count <= 2 * edges.size + targets.size
   claim never panics
   claim every group in result.groups { group.loses_nothing(edges) }
   claim are_parts(edges, targets, result.group_of, result.groups.size)

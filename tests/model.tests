@@ -2,6 +2,7 @@
 
 import random
 import steiner { Link, Options, Plan }
+import tasks
 import ./puzzles { fault_in, fault_in_swaps, random_puzzle }
 import ./reference
 
@@ -115,6 +116,29 @@ test "named nodes get what the spec promises" (seed: Int) {
     .map(link => Link { ..link, from: link.from * -1000, to: link.to * -1000 })
   targets = List.filled_by(1 + rng.below(5), _ => rng.below(8) * -1000)
   expect_best(links, targets, steiner.connect_named(links, targets))
+}
+
+test "a small graph needs little memory, however far apart its nodes' numbers are" (seed: Int) {
+  var rng = random.new(seed)
+  node_count = steiner.max_node_count >> each(0, 6, 12, 24, 27)
+  numbers = List.filled_by(32, node => node * (node_count / 32) + rng.below(node_count / 32))
+  close = random_links(edit rng, 32, 20 + rng.below(80))
+  links = close.map(link => Link { ..link, from: numbers[link.from], to: numbers[link.to] })
+  targets = List.filled_by(rng.below(9), _ => numbers[rng.below(32)])
+
+  // With no budget, some of the trees aren't exact, and those are checked in another way.
+  options = each(Options {}, Options { exact_steps: 0 })
+  plan = tasks.isolated(
+    limits: tasks.Limits { memory: 16 << 20 },
+    () => steiner.connect(node_count, links, targets, options),
+  )
+
+  expect_shape(links, targets, plan)
+  for tree in plan.trees().filter(tree => not tree.targets.is_empty()) {
+    nodes = tree.targets.map(target => numbers.find(target) else panic("it's one of the nodes"))
+    best = reference.by_sets_of_targets(32, close, nodes)
+    expect best <= tree.cost <= if tree.is_exact { best } else { 2 * best }
+  }
 }
 
 test "both of the reference's methods agree with trying every set of links" (seed: Int) {
