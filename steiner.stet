@@ -115,39 +115,14 @@ pub fn connect(
   }
 
   claim if succeeds and result is :separate(trees) { rules.must_be_separate(links, trees) }
+  claim before plan_for(_, _, _, passed) { passed == options }
 
   if find_problem(node_count, links, targets) is some(problem) { fail problem }
 
-  edges = List.filled_by(links.size, id => Edge {
-    a: links[id].from,
-    b: links[id].to,
-    cost: links[id].price(),
-    id,
-  })
-
-  split = groups.split(node_count, edges, targets)
-  trees = split.groups.map(group => tree_for(group, options))
-  proof grouping.keeps_the_rules(links, edges, targets, split.group_of, trees)
-  prove every at in 0..trees.size {
-    if trees[at].is_exact { rules.is_cheapest(links, trees[at]) }
-  } by {
-    rivals.beats_every_tree(links, edges, trees[at])
-  }
-
-  // The solvers aren't proved, so their answer is checked by code that is.
-  if not trees.all(tree => shape.is_sound(links, tree)) { panic("the solver built a faulty tree") }
-
-  // An exact tree needs no more evidence, and drawing that takes a search of the whole graph.
-  if not trees.all(tree => tree.is_exact)
-      and not bound.are_within_twice(links, trees, dendrogram.draw(node_count, split.groups)) {
-    panic("the solver's tree may cost more than twice the optimum")
-  }
-
-  match trees {
-    [] => :joined(Tree { targets: [], nodes: [], links: [], cost: 0, is_exact: true })
-    [tree] => :joined(tree)
-    else => :separate(trees)
-  }
+  // Each number would take up memory, used or not. So where there are more than could be in use,
+  // they're treated as names.
+  if node_count > 2 * links.size + targets.size { return connect_named(links, targets, options) }
+  plan_for(node_count, links, targets, options)
 }
 
 // Like `connect`, but the nodes are your own names or ids. The graph has whichever ones are
@@ -162,10 +137,12 @@ pub fn connect_named<Node: Key + Copy + Owned>(
       and rules.bill_for_all(links) <= max_total_cost)
   claim if succeeds { rules.are_good_trees(links, targets, result.trees()) }
   claim if succeeds and result is :separate(trees) { rules.must_be_separate(links, trees) }
-  claim before connect(_, _, _, passed) { passed == options }
+  claim before plan_for(_, _, _, passed) { passed == options }
 
   numbered = naming.number(links, targets)
-  match connect(numbered.names.size, numbered.links, numbered.targets, options) {
+  node_count = numbered.names.size
+  if find_problem(node_count, numbered.links, numbered.targets) is some(problem) { fail problem }
+  match plan_for(node_count, numbered.links, numbered.targets, options) {
     :joined(tree) => {
       named = naming.with_names(tree, numbered.names)
       proof naming.keeps_the_rules(links, targets, numbered, [tree], [named])
@@ -209,6 +186,44 @@ fn find_problem(node_count: Size, links: [Link<Int>], targets: [Int]) -> Problem
   }
 
   none
+}
+
+fn plan_for(node_count: Size, links: [Link<Int>], targets: [Int], options: Options) -> Plan<Int> {
+  proved require is_acceptable(node_count, links, targets)
+  proved require node_count <= 2 * links.size + targets.size
+  claim rules.are_good_trees(links, targets, result.trees())
+  claim if result is :separate(trees) { rules.must_be_separate(links, trees) }
+
+  edges = List.filled_by(links.size, id => Edge {
+    a: links[id].from,
+    b: links[id].to,
+    cost: links[id].price(),
+    id,
+  })
+
+  split = groups.split(node_count, edges, targets)
+  trees = split.groups.map(group => tree_for(group, options))
+  proof grouping.keeps_the_rules(links, edges, targets, split.group_of, trees)
+  prove every at in 0..trees.size {
+    if trees[at].is_exact { rules.is_cheapest(links, trees[at]) }
+  } by {
+    rivals.beats_every_tree(links, edges, trees[at])
+  }
+
+  // The solvers aren't proved, so their answer is checked by code that is.
+  if not trees.all(tree => shape.is_sound(links, tree)) { panic("the solver built a faulty tree") }
+
+  // An exact tree needs no more evidence, and drawing that takes a search of the whole graph.
+  if not trees.all(tree => tree.is_exact)
+      and not bound.are_within_twice(links, trees, dendrogram.draw(node_count, split.groups)) {
+    panic("the solver's tree may cost more than twice the optimum")
+  }
+
+  match trees {
+    [] => :joined(Tree { targets: [], nodes: [], links: [], cost: 0, is_exact: true })
+    [tree] => :joined(tree)
+    else => :separate(trees)
+  }
 }
 
 fn tree_for(group: Group, options: Options) -> Tree<Int> {

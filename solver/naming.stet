@@ -13,11 +13,13 @@ pub data Numbered<Node> { names: List<Node>, links: List<Link<Int>>, targets: Li
 
 pub fn number<Node: Key + Copy + Owned>(links: [Link<Node>], targets: [Node]) -> Numbered<Node> {
   claim stands_for(result, links, targets) and result.names.size < 1 << 32
+  claim result.names.size <= 2 * links.size + targets.size
 
   var numbers = Map<Node, Int>(), numbered_links = List<Link<Int>>(), numbered_targets = List<Int>()
   numbered_links.reserve(links.size)
   for at, link in links {
     invariant counts_up(numbers) and are_numbered_links(numbers.keys(), numbered_links, links[..at])
+    invariant numbers.size <= 2 * at
 
     from = number_of(edit numbers, link.from)
     to = number_of(edit numbers, link.to)
@@ -27,6 +29,7 @@ pub fn number<Node: Key + Copy + Owned>(links: [Link<Node>], targets: [Node]) ->
   for at, target in targets {
     invariant counts_up(numbers) and are_numbered_links(numbers.keys(), numbered_links, links)
     invariant are_named(numbers.keys(), numbered_targets, targets[..at])
+    invariant numbers.size <= 2 * links.size + at
 
     numbered_targets.push(number_of(edit numbers, target))
   }
@@ -37,7 +40,7 @@ pub fn number<Node: Key + Copy + Owned>(links: [Link<Node>], targets: [Node]) ->
 fn number_of<Node: Key + Copy + Owned>(edit numbers: Map<Node, Int>, name: Node) -> Int {
   proved require counts_up(numbers)
   claim counts_up(numbers) and is_called(numbers.keys(), result, name)
-  claim numbers.size >= (old numbers).size
+  claim (old numbers).size <= numbers.size <= (old numbers).size + 1
     and every node in 0..(old numbers).size { numbers.keys()[node] == (old numbers).keys()[node] }
 
   next = numbers.size
