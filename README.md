@@ -50,6 +50,7 @@ These are for both `connect` and `connect_named`, and are about the calls that r
 - A call fails for the bad input that's listed above, and for nothing else.
 - Each target is listed once, in one group, however often you gave it. No group has a target that you didn't ask for.
 - Groups, and the targets in each, are in the order that you first gave them.
+- A tree's nodes begin with its first target.
 - Groups are separate only if no tree could join any two of them.
 - A group of up to five targets is always marked exact.
 - `connect_named` loses none of these rules, or the ones below, between names and numbers, and it passes your options on. That's proved for names that are `Text`, `Int` or `(Int, Int)`. Other types run the same code.
@@ -65,7 +66,6 @@ These are for both `connect` and `connect_named`, and are about the calls that r
 - That a valid input gets an answer, and not a panic or an endless loop. The proof of no panics covers just `connect`'s check of its input and its split into groups. The tests try every graph of 4 or 5 nodes with a few costs, over 100,000 random graphs of five shapes, and graphs of a million nodes.
 - That more than five targets are solved exactly if that fits `exact_steps`, and that swapping finds the cheaper paths within `swap_rounds`.
 - Which `Problem` is reported, and the place that it names.
-- That a tree's nodes begin with its first target, and not with another of them.
 
 The tests take the optimum from brute force on small graphs, and from two textbook methods in tests/reference.stet on up to about 130 nodes. `stet test --scripts` runs all but the four slowest graphs, which are in slow/large.stet.
 

@@ -90,6 +90,7 @@ pub fn connect(
     every tree in result.trees() {
       rules.is_tree(links, tree)
         and rules.has_all(tree, tree.targets)
+        and rules.begins_at_first_target(tree)
         and rules.has_no_dead_end(links, tree)
         and tree.cost == rules.bill(links, tree.links)
     }
@@ -227,7 +228,7 @@ fn plan_for(node_count: Size, links: [Link<Int>], targets: [Int], options: Optio
 }
 
 fn tree_for(group: Group, options: Options) -> Tree<Int> {
-  claim result.targets == group.targets()
+  claim result.targets == group.targets() and rules.begins_at_first_target(result)
   claim result.is_exact or result.targets.size > 5
   claim if result.is_exact { joining.is_least(group.instance, result.cost) }
 

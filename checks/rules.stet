@@ -25,6 +25,10 @@ pub spec fn has_all<Node: Key>(tree: Tree<Node>, nodes: [Node]) -> Bool {
   every node in nodes { tree.nodes.has(node) }
 }
 
+pub spec fn begins_at_first_target<Node: Key>(tree: Tree<Node>) -> Bool {
+  tree.targets.size == 0 or (tree.nodes.size > 0 and tree.nodes[0] == tree.targets[0])
+}
+
 pub spec fn has_no_dead_end<Node: Key>(links: [Link<Node>], tree: Tree<Node>) -> Bool {
   every i in 0..tree.nodes.size { tree.targets.has(tree.nodes[i]) or leads_on(links, tree, i) }
 }
@@ -126,6 +130,7 @@ pub spec fn is_cheapest<Node: Key>(links: [Link<Node>], tree: Tree<Node>) -> Boo
 pub spec fn is_good_tree<Node: Key>(links: [Link<Node>], tree: Tree<Node>) -> Bool {
   is_tree(links, tree)
     and has_all(tree, tree.targets)
+    and begins_at_first_target(tree)
     and has_no_dead_end(links, tree)
     and tree.cost == bill(links, tree.links)
     and is_within_twice(links, tree)
