@@ -85,7 +85,7 @@ pub fn connect(
   targets: [Int],
   options: Options = Options {},
 ) -> Plan<Int> fails Problem {
-  claim succeeds == is_acceptable(node_count, links, targets)
+  claim succeeds == rules.is_acceptable(node_count, links, targets)
   claim if succeeds {
     every tree in result.trees() {
       rules.is_tree(links, tree)
@@ -133,9 +133,7 @@ pub fn connect_named<Node: Key + Copy + Owned>(
   targets: [Node],
   options: Options = Options {},
 ) -> Plan<Node> fails Problem {
-  claim succeeds
-    == ((every link in links { link.is_built or link.cost >= 0 })
-      and rules.bill_for_all(links) <= max_total_cost)
+  claim succeeds == rules.has_usable_costs(links)
   claim if succeeds { rules.are_good_trees(links, targets, result.trees()) }
   claim if succeeds and result is :separate(trees) { rules.must_be_separate(links, trees) }
   claim before plan_for(_, _, _, passed) { passed == options }
@@ -160,15 +158,9 @@ pub fn connect_named<Node: Key + Copy + Owned>(
   }
 }
 
-spec fn is_acceptable(node_count: Int, links: [Link<Int>], targets: [Int]) -> Bool {
-  rules.is_well_formed(node_count, links, targets)
-    and node_count <= max_node_count
-    and rules.bill_for_all(links) <= max_total_cost
-}
-
 fn find_problem(node_count: Size, links: [Link<Int>], targets: [Int]) -> Problem? {
   claim never panics
-  claim (result is none) == is_acceptable(node_count, links, targets)
+  claim (result is none) == rules.is_acceptable(node_count, links, targets)
 
   if node_count > max_node_count { return :too_many_nodes }
   for target in targets {
@@ -190,7 +182,7 @@ fn find_problem(node_count: Size, links: [Link<Int>], targets: [Int]) -> Problem
 }
 
 fn plan_for(node_count: Size, links: [Link<Int>], targets: [Int], options: Options) -> Plan<Int> {
-  proved require is_acceptable(node_count, links, targets)
+  proved require rules.is_acceptable(node_count, links, targets)
   proved require node_count <= 2 * links.size + targets.size
   claim rules.are_good_trees(links, targets, result.trees())
   claim if result is :separate(trees) { rules.must_be_separate(links, trees) }

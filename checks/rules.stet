@@ -166,3 +166,13 @@ pub spec fn is_well_formed(node_count: Int, links: [Link<Int>], targets: [Int]) 
 pub spec fn bill_for_all<Node: Key>(links: [Link<Node>]) -> Int {
   links.sum(link => if link.is_built { 0 } else { link.cost })
 }
+
+// README.md's limits are written out here, so that the code's can't drift from them.
+pub spec fn is_acceptable(node_count: Int, links: [Link<Int>], targets: [Int]) -> Bool {
+  is_well_formed(node_count, links, targets) and node_count <= 1 << 32 and has_usable_costs(links)
+}
+
+pub spec fn has_usable_costs<Node: Key>(links: [Link<Node>]) -> Bool {
+  (every link in links { link.is_built or link.cost >= 0 })
+    and bill_for_all(links) <= 1_000_000_000_000_000_000
+}
