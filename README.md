@@ -47,7 +47,7 @@ On a grid of a million nodes and two million links, 5 targets take 1 to 3 second
 These are for both `connect` and `connect_named`, and are about the calls that return. checks/rules.stet defines their words.
 
 **Proved:**
-- A call fails for the bad input that's listed above, and for nothing else.
+- A call fails for the bad input that's listed above, and for nothing else. Your input does have the `Problem` that's reported, at the place that it names.
 - Each target is listed once, in one group, however often you gave it. No group has a target that you didn't ask for.
 - Groups, and the targets in each, are in the order that you first gave them.
 - A tree's nodes begin with its first target.
@@ -65,7 +65,6 @@ These are for both `connect` and `connect_named`, and are about the calls that r
 **Only tested:**
 - That a valid input gets an answer, and not a panic or an endless loop. The proof of no panics covers just `connect`'s check of its input and its split into groups. The tests try every graph of 4 or 5 nodes with a few costs, over 100,000 random graphs of five shapes, and graphs of a million nodes.
 - That more than five targets are solved exactly if that fits `exact_steps`, and that swapping finds the cheaper paths within `swap_rounds`.
-- Which `Problem` is reported, and the place that it names.
 
 The tests take the optimum from brute force on small graphs, and from two textbook methods in tests/reference.stet on up to about 130 nodes. `stet test --scripts` runs all but the four slowest graphs, which are in slow/large.stet.
 

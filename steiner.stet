@@ -86,6 +86,7 @@ pub fn connect(
   options: Options = Options {},
 ) -> Plan<Int> fails Problem {
   claim succeeds == rules.is_acceptable(node_count, links, targets)
+  claim if fails Problem(problem) { rules.has_problem(node_count, links, targets, problem) }
   claim if succeeds {
     every tree in result.trees() {
       rules.is_tree(links, tree)
@@ -134,6 +135,7 @@ pub fn connect_named<Node: Key + Copy + Owned>(
   options: Options = Options {},
 ) -> Plan<Node> fails Problem {
   claim succeeds == rules.has_usable_costs(links)
+  claim if fails Problem(problem) { rules.has_cost_problem(links, problem) }
   claim if succeeds { rules.are_good_trees(links, targets, result.trees()) }
   claim if succeeds and result is :separate(trees) { rules.must_be_separate(links, trees) }
   claim before plan_for(_, _, _, passed) { passed == options }
@@ -161,6 +163,7 @@ pub fn connect_named<Node: Key + Copy + Owned>(
 fn find_problem(node_count: Size, links: [Link<Int>], targets: [Int]) -> Problem? {
   claim never panics
   claim (result is none) == rules.is_acceptable(node_count, links, targets)
+  claim if result is some(problem) { rules.has_problem(node_count, links, targets, problem) }
 
   if node_count > max_node_count { return :too_many_nodes }
   for target in targets {

@@ -1,6 +1,6 @@
 // The words that the package's claims are written in. None of this is compiled.
 
-import ../steiner { Link, Tree }
+import ../steiner { Link, Problem, Tree }
 
 pub spec fn runs_between<Node: Key>(link: Link<Node>, a: Node, b: Node) -> Bool {
   (link.from == a and link.to == b) or (link.from == b and link.to == a)
@@ -175,4 +175,29 @@ pub spec fn is_acceptable(node_count: Int, links: [Link<Int>], targets: [Int]) -
 pub spec fn has_usable_costs<Node: Key>(links: [Link<Node>]) -> Bool {
   (every link in links { link.is_built or link.cost >= 0 })
     and bill_for_all(links) <= 1_000_000_000_000_000_000
+}
+
+// The input does have this problem, at the place that it names. It may have others too.
+pub spec fn has_problem(
+  node_count: Int,
+  links: [Link<Int>],
+  targets: [Int],
+  problem: Problem,
+) -> Bool {
+  match problem {
+    :too_many_nodes => node_count > 1 << 32
+    :unknown_target(node) => targets.has(node) and not 0 <= node < node_count
+    :link_to_unknown_node(at) => links.get(at) is some(link)
+      and not (0 <= link.from < node_count and 0 <= link.to < node_count)
+    :negative_cost(_) | :costs_too_large => has_cost_problem(links, problem)
+  }
+}
+
+pub spec fn has_cost_problem<Node: Key>(links: [Link<Node>], problem: Problem) -> Bool {
+  match problem {
+    :negative_cost(at) => charge(links, at) < 0
+    :costs_too_large => links.sum(link => if link.is_built { 0 } else { max(link.cost, 0) })
+      > 1_000_000_000_000_000_000
+    else => false
+  }
 }
