@@ -29,6 +29,8 @@ pub fn number<Node: Key + Copy + Owned>(links: [Link<Node>], targets: [Node]) ->
   for at, target in targets {
     invariant counts_up(numbers) and are_numbered_links(numbers.keys(), numbered_links, links)
     invariant are_named(numbers.keys(), numbered_targets, targets[..at])
+
+    // Each link brought in at most two names, and each target brings in at most one.
     invariant numbers.size <= 2 * links.size + at
 
     numbered_targets.push(number_of(edit numbers, target))

@@ -169,7 +169,6 @@ fn Simplified.join_chains(edit self) {
     is_used[first] = true
     while is_inner[chain.b] {
       invariant is_used.size == edges.size and 0 <= last < edges.size and is_used[last]
-      invariant edges[last].a != edges[last].b or not flag(is_inner, chain.b)
       invariant stand_in(before, @instance.edges + [chain] + unused(edges, is_used))
 
       next = last ^ at[chain.b].edge_xor

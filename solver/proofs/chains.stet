@@ -149,6 +149,8 @@ proof fn join_in_series(
 
   // The node between them goes with the end that it's still linked to.
   middle = if rival.edges.has(first) { both.a } else { both.b }
+
+  // All the rival's other edges are kept, and none of them meets that node.
   prove every edge in rival.edges {
     edge == first or edge == second or (chosen.has(edge) and not meets(edge, first.b))
   }

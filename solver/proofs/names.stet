@@ -108,8 +108,6 @@ proof fn keeps_its_shape<Node: Key>(
   claim is_tree(links, named)
   claim has_all(named, named.targets)
   claim has_no_dead_end(links, named)
-
-  has_the_same(numbered.names, tree.targets, named.targets)
 }
 
 proof fn stays_good<Node: Key>(
