@@ -28,7 +28,7 @@ That prints `links [2, 4, 3] cost 6, exact: true`. demo/main.stet lays cable acr
 ## Calls
 | Call | What it does |
 |-|-|
-| `connect(node_count, links, targets, options)` | Joins the targets, in a graph whose nodes are numbered from 0. `options` can be left out. |
+| `connect(node_count, links, targets, options)` | Joins the targets, in a graph whose nodes are numbered from 0. Time and memory go by the links and targets, so the numbers can be scattered 32-bit ids. `options` can be left out. |
 | `connect_named(links, targets, options)` | The same, for nodes that are your own names or ids, such as `Text`. |
 | `plan.trees()` | The one tree, or each separate group's tree, as a list. |
 
@@ -38,10 +38,12 @@ A `Tree` has its `targets`, its `nodes`, its `links` (as positions in your list)
 
 ## How it solves a group of targets
 1. It simplifies the graph. It drops dead ends and nodes that are too far away to help, merges chains and free links, and takes the links that a best tree has to have.
-2. If five targets or fewer are left, it finds the best tree (Dreyfus and Wagner's method). It does so for more if that fits in `Options.exact_steps`. The default allows a few seconds at most, which covers about 16 targets among 100 nodes, or 11 among 10,000. Each further target takes two to three times as much.
+2. If five targets or fewer are left, it finds the best tree (Dreyfus and Wagner's method). It does so for more if that fits in `Options.exact_steps`. The default covers about 16 targets among 100 nodes, or 11 among 10,000. That takes about a second, or up to 7 or so on a large, tangled graph. Each further target takes two to three times as much.
 3. Otherwise it joins nearby targets (Mehlhorn's method), and then swaps paths for cheaper ones, for up to `Options.swap_rounds` rounds. `is_exact` is then false, though the tree may happen to be the best.
 
 On a grid of a million nodes and two million links, 5 targets take 1 to 3 seconds, and 10,000 take 8 to 23, depending on the machine. Either needs under 500 MB.
+
+Each separate group gets the whole budget, so many small groups can take far longer than one large one. 100 groups, each of 20 targets among 100 nodes, took 28 seconds. With `Options { exact_steps: 0 }` they took 0.02, and cost 0.3% more.
 
 ## What's proved, checked and tested
 These are for both `connect` and `connect_named`, and are about the calls that return. checks/rules.stet defines their words.
@@ -53,7 +55,7 @@ These are for both `connect` and `connect_named`, and are about the calls that r
 - A tree's nodes begin with its first target.
 - Groups are separate only if no tree could join any two of them.
 - A group of up to five targets is always marked exact.
-- `connect_named` loses none of these rules, or the ones below, between names and numbers, and it passes your options on. That's proved for names that are `Text`, `Int` or `(Int, Int)`. Other types run the same code.
+- `connect_named` loses none of these rules, or the ones below, between names and numbers. That's proved for names that are `Text`, `Int` or `(Int, Int)`. Other types run the same code.
 
 **Checked on every call.** The code that builds a tree isn't proved. Its answer is checked, and the call panics if it's wrong. It's proved that in any answer that gets past those checks:
 - Each tree is made of your links, is connected, has no loop, and has all of its group's targets.
@@ -63,8 +65,9 @@ These are for both `connect` and `connect_named`, and are about the calls that r
 - If a tree says that it's exact, no tree joins its targets for less. Simplifying and the exact method work out a cost that no tree of your graph is below, and the tree is checked against that. Their shortest-path searches, and their choice of the links that a best tree has to have, are checked as they go.
 
 **Only tested:**
-- That a valid input gets an answer, and not a panic or an endless loop. The proof of no panics covers just `connect`'s check of its input and its split into groups. The tests try every graph of 4 or 5 nodes with a few costs, over 100,000 random graphs of five shapes, and graphs of a million nodes.
+- That a valid input gets an answer, and not a panic or an endless loop. The proof of no panics covers just `connect`'s check of its input and its split into groups, and assumes that there's enough memory. The tests try every graph of 4 or 5 nodes with a few costs, over 100,000 random graphs of five shapes, and graphs of a million nodes.
 - That more than five targets are solved exactly if that fits `exact_steps`, and that swapping finds the cheaper paths within `swap_rounds`.
+- That a small graph needs little memory, however large its node numbers are. It's proved that the solvers are given no more nodes than your links and targets could mention.
 
 The tests take the optimum from brute force on small graphs, and from two textbook methods in tests/reference.stet on up to about 130 nodes. `stet test --scripts` runs all but the four slowest graphs, which are in slow/large.stet.
 
