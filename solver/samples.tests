@@ -1,7 +1,7 @@
 // Instances for the solvers' tests.
 
 import random
-import ./instance { Edge, Instance }
+import ./instance { Cost, Edge, Instance }
 
 // Each edge is written as (a, b, cost), and its id is its position.
 pub fn sample(node_count: Int, edges: [(Int, Int, Int)], targets: [Int]) -> Instance {
@@ -117,4 +117,25 @@ pub fn spanning_cost(edges: [Edge], nodes: [Int]) -> Int? {
   }
 
   cost
+}
+
+// A worth for each node, on the scale of the instance's costs. About half are worth nothing.
+pub fn random_worth(seed: Int, instance: Instance) -> List<Cost> {
+  var rng = random.new(seed ^ 1)
+  most = (1 + rng.below(2)) * (instance.edges.map(edge => edge.cost).max() else 0)
+  List.filled_by(instance.node_count, _ => rng.below(2) * rng.below(most + 2))
+}
+
+// The least total of a tree that has the targets. It tries each set of the other nodes.
+pub fn least_total(instance: Instance, worth: [Cost]) -> Int {
+  nodes = List.filled_by(instance.node_count, node => node)
+  var totals = List<Int>()
+  for set in 0..1 << nodes.size {
+    chosen = nodes.filter(node => (set >> node) & 1 == 1)
+    if not instance.targets.all(target => chosen.has(target)) { continue }
+    cost = spanning_cost(instance.edges, chosen) else continue
+    totals.push(cost + nodes.sum(node => if chosen.has(node) { 0 } else { worth[node] }))
+  }
+
+  totals.min() else panic("an instance is connected")
 }

@@ -1,0 +1,105 @@
+// Cuts off the branches of a tree that don't pay, and adds paths that do. `worth` has what each
+// node's sites are worth together. Neither step raises the total.
+
+import ./instance { Cost, Edge, Instance, flags, peel, total_cost }
+import ./paths { Network, Queued, is_nearer, unreached }
+
+// The nodes of a tree that has the first target. They may repeat.
+pub fn nodes_of(instance: Instance, tree: [Edge]) -> List<Int> {
+  [instance.targets[0]] + tree.flat_map(edge => [edge.a, edge.b])
+}
+
+// The tree's cost, plus the worth of the nodes that it leaves out.
+pub fn total_of(instance: Instance, worth: [Cost], tree: [Edge]) -> Int {
+  var total = total_cost(tree)
+  for node, is_served in flags(instance.node_count, nodes_of(instance, tree)) {
+    if not is_served { total += worth[node] }
+  }
+
+  total
+}
+
+// Returns the part of the tree that has every target and the least total. A branch that only breaks
+// even is cut off.
+pub fn prune(instance: Instance, worth: [Cost], tree: [Edge]) -> List<Edge> {
+  root = instance.targets[0]
+  var has_target = flags(instance.node_count, instance.targets), gain = copy worth
+  var steps = peel(instance.node_count, tree, [root])
+  steps.retain(step => {
+    edge = tree[step.edge]
+    if has_target[step.leaf] {
+      has_target[edge.other_end(step.leaf)] = true
+      return true
+    }
+
+    if gain[step.leaf] <= edge.cost { return false }
+    gain[edge.other_end(step.leaf)] += gain[step.leaf] - edge.cost
+    true
+  })
+
+  // A branch that pays still goes if the one that it hangs from does.
+  var is_kept = flags(instance.node_count, [root]), kept = List<Edge>()
+  for step in reverse steps {
+    if is_kept[tree[step.edge].other_end(step.leaf)] {
+      is_kept[step.leaf] = true
+      kept.push(tree[step.edge])
+    }
+  }
+
+  kept
+}
+
+// Joins each node that's worth more than its cheapest path to the tree, until there are none. Each
+// path pays by itself, so if every branch paid before, it still does.
+pub fn extend(
+  instance: Instance,
+  network: Network,
+  worth: [Cost],
+  take tree: List<Edge>,
+) -> List<Edge> {
+  var distance = List.filled(instance.node_count, unreached), queue = Heap<Queued>()
+  var toward = List.filled_by(instance.node_count, node => node)
+  var is_joined = flags(instance.node_count, nodes_of(instance, tree)), most_worth = 0
+  for node in 0..instance.node_count {
+    if is_joined[node] {
+      distance[node] = 0
+      queue.push(Queued { distance: 0, node }, is_nearer)
+    } else {
+      most_worth = max(most_worth, worth[node])
+    }
+  }
+
+  // This is one search, in which each new path becomes a start. A search for each would take
+  // quadratic time on a street whose homes each pay only once the one before is joined.
+  var step_cost = List<Int?>.filled(instance.node_count, none)
+  while queue.pop(is_nearer) is some(next) {
+    if next.distance > distance[next.node] { continue }
+    var node = next.node
+    while worth[next.node] > next.distance and not is_joined[node] {
+      (is_joined[node], distance[node]) = (true, 0)
+      queue.push(Queued { distance: 0, node }, is_nearer)
+      node = toward[node]
+    }
+
+    for arc in network.arcs_from(next.node) {
+      through = distance[next.node] + arc.cost
+      if through < min(distance[arc.to], most_worth) {
+        (distance[arc.to], toward[arc.to]) = (through, next.node)
+        step_cost[arc.to] = arc.cost
+        queue.push(Queued { distance: through, node: arc.to }, is_nearer)
+      }
+    }
+  }
+
+  // An arc doesn't say which edge it is, so each new node takes the first that matches its step.
+  for edge in instance.edges {
+    for (from, to) in [(edge.a, edge.b), (edge.b, edge.a)] {
+      if is_joined[from] and toward[from] == to and step_cost[from] == edge.cost {
+        step_cost[from] = none
+        tree.push(edge)
+      }
+    }
+  }
+
+  tree
+}
