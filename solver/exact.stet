@@ -15,7 +15,7 @@ import ./instance { Edge, Instance, flags }
 import ./paths { Network }
 
 // This is more than any tree costs, and twice it still fits in an Int.
-const no_tree = 1 << 61
+pub const no_tree = 1 << 61
 
 // Searching a node or an arc takes about this many times as long as trying one fork.
 const steps_per_visit = 12
@@ -124,7 +124,7 @@ fn first_part(set: Int) -> Int { set & (set - 1) }
 // The parts come in falling order, and end with 0.
 fn next_part(set: Int, part: Int) -> Int { (part - 1) & first_part(set) }
 
-fn cheapest_forks(table: [List<Int>], set: Int, node_count: Int) -> List<Int> {
+pub fn cheapest_forks(table: [List<Int>], set: Int, node_count: Int) -> List<Int> {
   proved require set == table.size, set > 0, every row in table { row.size == node_count }
   claim result.size == node_count
   claim every node in 0..node_count { is_cheapest_fork(table, node, result[node], 0) }
@@ -183,16 +183,21 @@ fn trace_back(table: [List<Int>], network: Network, root: Int) -> List<Int> {
         is some(arc) {
       pending.push((set, arc.to))
     } else {
-      var fork: Int? = none, tried = first_part(set)
-      while tried != 0 {
-        if table[tried][node] + table[set ^ tried][node] == cost { fork = tried }
-        tried = next_part(set, tried)
-      }
-
-      part = fork else panic("a cost comes from an edge or a fork")
+      part = fork_at(table, set, node)
       pending.extend([(part, node), (set ^ part, node)])
     }
   }
 
   nodes
+}
+
+// One side of the fork that an entry came from.
+pub fn fork_at(table: [List<Int>], set: Int, node: Int) -> Int {
+  var fork: Int? = none, tried = first_part(set)
+  while tried != 0 {
+    if table[tried][node] + table[set ^ tried][node] == table[set][node] { fork = tried }
+    tried = next_part(set, tried)
+  }
+
+  fork else panic("a cost comes from an edge or a fork")
 }
