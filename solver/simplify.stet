@@ -346,7 +346,7 @@ fn drop_duplicates(edit instance: Instance) {
   proof join_images(before.edges, before.targets, instance.edges, instance.targets, node => node)
 }
 
-fn keep_cheapest(edit edges: List<Edge>) {
+pub fn keep_cheapest(edit edges: List<Edge>) {
   claim every edge in old edges { has_way(edges, edge.a, edge.b, edge.cost) }
 
   for edit edge in edges {

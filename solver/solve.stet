@@ -9,7 +9,7 @@ import ./simplify { simplify }
 import ./swap
 
 // This many targets take 15 searches of the graph, which is about what the other methods need.
-const always_exact_targets = 5
+pub const always_exact_targets = 5
 
 // How much work to spend on each group of targets.
 pub data Options {

@@ -1,0 +1,49 @@
+// Solves one instance that has sites to choose among. It isn't simplified first, since what's
+// obvious when every target is required may be wrong when a site can be left out.
+
+import ./branches { extend, nodes_of, prune, total_of }
+import ./exact
+import ./exact_sites { stops_of, with_all }
+import ./growth
+import ./instance { Cost, Edge, Instance }
+import ./paths { Network }
+import ./simplify { keep_cheapest }
+import ./solve { Options, Solution, always_exact_targets }
+import ./swap
+
+// `bare` is the tree for the targets alone. The result's total is never above that one's.
+pub fn choose(instance: Instance, worth: [Cost], bare: [Edge], options: Options) -> Solution {
+  // Several links between the same two nodes shouldn't use up the budget.
+  var lean = copy instance
+  keep_cheapest(edit lean.edges)
+  network = Network(lean.node_count, lean.edges)
+  all = with_all(lean, stops_of(lean, worth))
+  if all.targets.size <= always_exact_targets or exact.fits(all, options.exact_steps) {
+    best = exact_sites.best_tree(lean, network, worth)
+    return Solution { edges: best.edges, is_exact: true }
+  }
+
+  grown = growth.grow(lean, worth)
+  from_moats = improve(lean, network, worth, grown.tree, options.swap_rounds)
+  from_bare = extend(lean, network, worth, copy bare)
+  is_bare_better = total_of(lean, worth, from_bare) < total_of(lean, worth, from_moats)
+  Solution { edges: if is_bare_better { from_bare } else { from_moats }, is_exact: false }
+}
+
+// Returns a tree whose total is no higher, in which every branch pays, and which leaves out no node
+// that's worth its path.
+fn improve(
+  instance: Instance,
+  network: Network,
+  worth: [Cost],
+  rough: [Edge],
+  swap_rounds: Int,
+) -> List<Edge> {
+  tree = extend(instance, network, worth, prune(instance, worth, rough))
+
+  // The served sites count as targets while paths are swapped, so that none is dropped.
+  served = nodes_of(instance, tree).filter(node => worth[node] > 0)
+  fixed = Instance { ..instance, targets: Set.of(instance.targets + served).keys() }
+  swapped = swap.improve(fixed, network, tree, swap_rounds)
+  extend(instance, network, worth, prune(instance, worth, swapped))
+}
