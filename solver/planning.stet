@@ -1,0 +1,84 @@
+// Finds a tree for each group of targets, and checks it against the caller's links.
+
+import ../checks/bound
+import ../checks/grouping
+import ../checks/joining
+import ../checks/rivals
+import ../checks/rules
+import ../checks/shape
+import ../steiner { Link, Options, Tree }
+import ./dendrogram
+import ./groups { Group, Split }
+import ./instance { Edge, peel, total_cost }
+import ./solve { Solution }
+
+// The groups, and a tree for each. With no targets, there are none.
+pub data Solved { split: Split, trees: List<Tree<Int>> }
+
+pub fn solve_groups(
+  node_count: Size,
+  links: [Link<Int>],
+  targets: [Int],
+  options: Options,
+) -> Solved {
+  proved require rules.is_acceptable(node_count, links, targets)
+  proved require node_count <= 2 * links.size + targets.size
+  claim rules.are_good_trees(links, targets, result.trees)
+  claim if result.trees.size >= 2 { rules.must_be_separate(links, result.trees) }
+
+  edges = List.filled_by(links.size, id => Edge {
+    a: links[id].from,
+    b: links[id].to,
+    cost: links[id].price(),
+    id,
+  })
+
+  split = groups.split(node_count, edges, targets)
+  trees = split.groups.map(group => tree_for(group, options))
+  proof grouping.keeps_the_rules(links, edges, targets, split.group_of, trees)
+  prove every at in 0..trees.size {
+    if trees[at].is_exact { rules.is_cheapest(links, trees[at]) }
+  } by {
+    rivals.beats_every_tree(links, edges, trees[at])
+  }
+
+  // The solvers aren't proved, so their answer is checked by code that is.
+  if not trees.all(tree => shape.is_sound(links, tree)) { panic("the solver built a faulty tree") }
+
+  // An exact tree needs no more evidence, and drawing that takes a search of the whole graph.
+  if not trees.all(tree => tree.is_exact)
+      and not bound.are_within_twice(links, trees, dendrogram.draw(node_count, split.groups)) {
+    panic("the solver's tree may cost more than twice the optimum")
+  }
+
+  Solved { split, trees }
+}
+
+pub fn empty_tree() -> Tree<Int> {
+  Tree { targets: [], nodes: [], links: [], cost: 0, is_exact: true }
+}
+
+fn tree_for(group: Group, options: Options) -> Tree<Int> {
+  claim result.targets == group.targets() and rules.begins_at_first_target(result)
+  claim result.is_exact or result.targets.size > 5
+  claim if result.is_exact { joining.is_least(group.instance, result.cost) }
+
+  laid_out(group, solve.solve(group.instance, options))
+}
+
+// Puts a solution in the caller's terms, and in the order for laying.
+pub fn laid_out(group: Group, solution: Solution) -> Tree<Int> {
+  Group { nodes, instance } = group
+  Solution { edges, is_exact } = solution
+
+  // Peeling the tree down to its first target, and then going backward, grows it from there.
+  root = instance.targets[0]
+  grown = peel(instance.node_count, edges, [root]).reversed()
+  Tree {
+    targets: instance.targets.map(target => nodes[target]),
+    nodes: [nodes[root]] + grown.map(step => nodes[step.leaf]),
+    links: grown.map(step => edges[step.edge].id),
+    cost: total_cost(edges),
+    is_exact,
+  }
+}
