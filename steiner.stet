@@ -4,6 +4,7 @@
 pub module
 
 import ./checks/rules
+import ./solver/choosing { choice_for, choice_of }
 import ./solver/naming
 import ./solver/planning
 import ./solver/solve
@@ -41,6 +42,36 @@ pub fn Plan.trees<Node: Copy>(self) -> List<Tree<Node>> {
   }
 }
 
+// A node that's only joined if that pays. Its worth is in the same unit as the links' costs.
+pub data Site<Node> { node: Node, worth: Int }
+
+// A group's tree, and what became of the group's sites. Those are given as positions in the
+// caller's list, in ascending order.
+pub data SiteTree<Node> {
+  // Here `is_exact` says that no tree with these targets has a lower total.
+  tree: Tree<Node>,
+  // The sites whose nodes are in the tree.
+  served: List<Int>,
+  left_out: List<Int>,
+  // The tree's cost, plus the worth of the sites that are left out.
+  total: Int,
+}
+
+// Like a Plan. Only the targets decide whether it's joined.
+pub type SitePlan<Node> = joined(SiteTree<Node>) | separate(List<SiteTree<Node>>)
+
+// `out_of_reach` has the positions of the sites that no links could join to a target, in ascending
+// order.
+pub data Choice<Node> { plan: SitePlan<Node>, out_of_reach: List<Int> }
+
+// The tree, or the groups' trees in the order of their first targets.
+pub fn Choice.trees<Node: Copy>(self) -> List<SiteTree<Node>> {
+  match @plan {
+    :joined(tree) => [tree]
+    :separate(trees) => trees
+  }
+}
+
 // How much work to spend on each group of targets.
 pub type Options = solve.Options
 
@@ -50,13 +81,16 @@ pub const max_total_cost = 1_000_000_000_000_000_000
 // This is as many as graph.UnionFind can hold.
 pub const max_node_count = 1 << 32
 
-// A link is named by its position in the caller's list.
+// A link or a site is named by its position in the caller's list.
 pub type Problem =
   | too_many_nodes
   | unknown_target(Int)
   | link_to_unknown_node(Int)
   | negative_cost(Int)
   | costs_too_large
+  | unknown_site(Int)
+  | negative_worth(Int)
+  | worths_too_large
 
 Problem is Shown {
   fn text(self) -> Text {
@@ -66,6 +100,9 @@ Problem is Shown {
       :link_to_unknown_node(link) => "link {link} has an end that isn't one of the graph's nodes"
       :negative_cost(link) => "link {link} has a negative cost"
       :costs_too_large => "the links that aren't built cost more than {max_total_cost} in all"
+      :unknown_site(site) => "site {site} isn't at one of the graph's nodes"
+      :negative_worth(site) => "site {site} has a negative worth"
+      :worths_too_large => "the costs and worths come to more than {max_total_cost} in all"
     }
   }
 }
@@ -151,6 +188,65 @@ pub fn connect_named<Node: Key + Copy + Owned>(
       :separate(named)
     }
   }
+}
+
+// Like `connect`, but also joins the sites that are worth it. It aims for the least total, which is
+// a tree's cost plus the worth of the sites that it leaves out.
+pub fn choose(
+  node_count: Size,
+  links: [Link<Int>],
+  targets: [Int],
+  sites: [Site<Int>],
+  options: Options = Options {},
+) -> Choice<Int> fails Problem {
+  if find_problem(node_count, links, targets) is some(problem) { fail problem }
+  if sites.find_where(site => not 0 <= site.node < node_count) is some(at) {
+    fail :unknown_site(at)
+  }
+
+  // As in `connect`, numbers that can't all be in use are treated as names.
+  if node_count > 2 * links.size + targets.size {
+    return choose_named(links, targets, sites, options)
+  }
+
+  if find_worth_problem(links, sites) is some(problem) { fail problem }
+  choice_for(node_count, links, targets, sites, options)
+}
+
+// Like `choose`, but the nodes are your own names or ids. A site that no link or target mentions is
+// out of reach.
+pub fn choose_named<Node: Key + Copy + Owned>(
+  links: [Link<Node>],
+  targets: [Node],
+  sites: [Site<Node>],
+  options: Options = Options {},
+) -> Choice<Node> fails Problem {
+  numbered = naming.number(links, targets)
+  node_count = numbered.names.size
+  if find_problem(node_count, numbered.links, numbered.targets) is some(problem) { fail problem }
+  if find_worth_problem(links, sites) is some(problem) { fail problem }
+
+  numbered_sites = naming.number_sites(sites, numbered.names)
+  choice = choice_for(node_count, numbered.links, numbered.targets, numbered_sites, options)
+  named = choice.trees().map(one => SiteTree {
+    tree: naming.with_names(one.tree, numbered.names),
+    served: one.served,
+    left_out: one.left_out,
+    total: one.total,
+  })
+
+  choice_of(named, choice.out_of_reach)
+}
+
+fn find_worth_problem<Node: Key>(links: [Link<Node>], sites: [Site<Node>]) -> Problem? {
+  var total = links.sum(link => link.price())
+  for at, site in sites {
+    if site.worth < 0 { return :negative_worth(at) }
+    if site.worth > max_total_cost - total { return :worths_too_large }
+    total += site.worth
+  }
+
+  none
 }
 
 fn find_problem(node_count: Size, links: [Link<Int>], targets: [Int]) -> Problem? {

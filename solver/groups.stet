@@ -22,8 +22,8 @@ pub spec fn Group.loses_nothing(self, edges: [Edge]) -> Bool {
 }
 
 // The groups are in the order of their first targets. `group_of` gives each node's position among
-// them, or none if it's cut off from every target.
-pub data Split { groups: List<Group>, group_of: List<Int?> }
+// them, or none if it's cut off from every target. `renumbered` gives its number in that group.
+pub data Split { groups: List<Group>, group_of: List<Int?>, renumbered: List<Int> }
 
 // A target that repeats is kept once. Every node takes up memory, here and in the later steps, so
 // there can't be more of them than the edges and targets could mention.
@@ -52,7 +52,7 @@ pub fn split(node_count: Int, edges: [Edge], targets: [Int]) -> Split {
     keeps_its_part(groups[at], at, edges, group_of, renumbered)
   }
 
-  Split { groups, group_of }
+  Split { groups, group_of, renumbered }
 }
 
 // Returns each node's group, and how many there are.

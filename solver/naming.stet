@@ -6,7 +6,7 @@ import ../checks/rules {
   are_good_trees, bill, bill_for_all, first_at, has_all, has_any, has_no_dead_end, is_good_tree,
   is_tree, keep_order, list_each_once, must_be_separate, share_out,
 }
-import ../steiner { Link, Tree }
+import ../steiner { Link, Site, Tree }
 
 // Node n is called `names[n]`.
 pub data Numbered<Node> { names: List<Node>, links: List<Link<Int>>, targets: List<Int> }
@@ -47,6 +47,18 @@ fn number_of<Node: Key + Copy + Owned>(edit numbers: Map<Node, Int>, name: Node)
 
   next = numbers.size
   numbers.get_or_insert(name, next)
+}
+
+// A name that the graph doesn't have is given the number -1. Giving it a node of its own would only
+// take up memory.
+pub fn number_sites<Node: Key + Copy + Owned>(
+  sites: [Site<Node>],
+  names: [Node],
+) -> List<Site<Int>> {
+  var numbers = Map<Node, Int>()
+  for node, name in names { numbers[name] = node }
+
+  sites.map(site => Site { node: numbers.get(site.node) else -1, worth: site.worth })
 }
 
 pub fn with_names<Node: Key + Copy + Owned>(tree: Tree<Int>, names: [Node]) -> Tree<Node> {
