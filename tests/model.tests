@@ -1,10 +1,11 @@
 // Compares the package with SPEC.md's words, by trying every set of links in a small graph.
 
 import random
-import steiner { Link, Options, Plan }
+import steiner { Link, Options, Plan, Site }
 import tasks
-import ./puzzles { fault_in, fault_in_swaps, random_puzzle }
+import ./puzzles { Puzzle, fault_in, fault_in_swaps, random_puzzle }
 import ./reference
+import ./site_puzzles { fault_in_choice, with_sites }
 
 fn cost_of(links: [Link<Int>]) -> Int {
   links.sum(link => if link.is_built { 0 } else { link.cost })
@@ -158,4 +159,26 @@ test "graphs of several shapes cost what the reference says" (seed: Int) {
 
 test "graphs with many targets get an answer, which more swaps never make worse" (seed: Int) {
   expect fault_in_swaps(random_puzzle(seed, 80, 1).crowded(seed)) == none
+}
+
+// test/site_sweep.stet does the same for many more graphs.
+test "graphs with sites get what README.md promises" (seed: Int) {
+  (size, count) = each((12, 8), (40, 30))
+  expect fault_in_choice(with_sites(random_puzzle(seed, size, 7), seed, count)) == none
+}
+
+test "with no sites, or none that matter, the trees are connect's" (seed: Int) {
+  Puzzle { node_count, links, targets } = random_puzzle(seed, 40, 1).crowded(seed)
+  options = Options { exact_steps: 100_000 }
+  idle = targets.map(node => Site<Int> { node, worth: 0 }) + [Site<Int> { node: 0, worth: 0 }]
+  sites = idle.first_items(each(0, idle.size))
+  for count in [node_count, steiner.max_node_count] {
+    expect steiner.choose(count, links, targets, sites, options)
+        .trees()
+        .map(one => (one.tree, one.total))
+      == steiner.connect(count, links, targets, options).trees().map(tree => (tree, tree.cost))
+  }
+
+  expect steiner.choose_named(links, targets, sites, options).trees().map(one => one.tree)
+    == steiner.connect_named(links, targets, options).trees()
 }

@@ -4,7 +4,7 @@
 import steiner { Link }
 
 // This is more than any tree costs, and twice it still fits in an Int.
-const no_way = 1 << 61
+pub const no_way = 1 << 61
 
 // The least cost of joining the targets, which have to be distinct and connected. The work doubles
 // or trebles with each target, or else with each other node, whichever there are fewer of.
@@ -75,7 +75,7 @@ fn spanning_cost(distance: [List<Int>], nodes: [Int]) -> Int {
 }
 
 // Floyd and Warshall's algorithm.
-fn all_distances(node_count: Int, links: [Link<Int>]) -> List<List<Int>> {
+pub fn all_distances(node_count: Int, links: [Link<Int>]) -> List<List<Int>> {
   var distance = List.filled(node_count, List.filled(node_count, no_way))
   for node in 0..node_count { distance[node][node] = 0 }
   for Link { from, to, cost, is_built } in links {

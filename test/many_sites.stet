@@ -1,0 +1,71 @@
+// Runs graphs with many sites, in shapes that could make one step or another quadratic. `choose`
+// checks each tree itself, so this is mostly about time.
+
+import random
+import steiner { Link, Site }
+import ../tests/million { link }
+
+const size = 90_000
+
+fn run(name: Str, links: [Link<Int>], targets: [Int], sites: [Site<Int>]) {
+  start = Clock.monotonic()
+  trees = steiner.choose(size, links, targets, sites).trees()
+  took = Clock.monotonic() - start
+  served = trees.sum(one => one.served.size)
+  Console.print("{name}: {served} served, total {trees.sum(one => one.total)}, in {took.ms()} ms")
+  if took > 1m { panic("it should have taken seconds") }
+}
+
+fn grid(edit rng: random.Rng, width: Int) -> List<Link<Int>> {
+  var links = List<Link<Int>>()
+  for node in 0..size {
+    if (node + 1) % width != 0 { links.push(link(edit rng, node, node + 1)) }
+    if node + width < size { links.push(link(edit rng, node, node + width)) }
+  }
+
+  links
+}
+
+fn homes(edit rng: random.Rng, count: Int, most: Int) -> List<Site<Int>> {
+  List.filled_by(count, _ => Site { node: rng.below(size), worth: rng.below(most) })
+}
+
+fn main() {
+  var rng = random.new(1)
+  streets = grid(edit rng, 300)
+  for most in [50, 120, 200, 1_000_000] {
+    run(
+      "grid, 10,000 sites worth up to {most}",
+      streets,
+      [size / 2 + 150],
+      homes(edit rng, 10_000, most),
+    )
+  }
+
+  targets = List.filled_by(1000, _ => rng.below(size))
+  run("grid, 1,000 targets too", streets, targets, homes(edit rng, 10_000, 150))
+  run("grid, 4 sites", streets, [0], homes(edit rng, 4, 20_000))
+  run("level grid", streets.map(one => Link { ..one, cost: 1 }), [0], homes(edit rng, 10_000, 6))
+
+  fine = streets.map(one => Link { ..one, cost: rng.below(1 << 40) })
+  run("grid with large costs", fine, [0], homes(edit rng, 10_000, 1 << 41))
+  run("line", grid(edit rng, 1), [0], homes(edit rng, size, 120))
+
+  star = List.filled_by(size, node => link(edit rng, 0, node))
+  run("star", star, [1], homes(edit rng, size, 100))
+
+  // The hub's cluster runs out of funds, and is set going again by each site in turn.
+  spokes = List.filled_by(size, node => Link<Int> { from: 0, to: node, cost: 10 * node })
+  run("star that grows in fits", spokes, [size - 1], List.filled_by(size / 2, node => Site<Int> {
+    node,
+    worth: 10 * node + 1,
+  }))
+
+  rings = List.filled_by(size, node => link(edit rng, node, node - node % 10 + (node + 1) % 10))
+  run(
+    "9,000 separate rings",
+    rings,
+    List.filled_by(size / 10, at => 10 * at),
+    homes(edit rng, size / 2, 100),
+  )
+}

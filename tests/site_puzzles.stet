@@ -1,0 +1,152 @@
+// Random sites for the graphs of puzzles.stet, and a judge of `choose` that goes by README.md's
+// words. It shares no code with the package.
+
+import random
+import steiner { Choice, Link, Options, Site, SiteTree }
+import ./puzzles { Puzzle }
+import ./reference { all_distances, no_way }
+
+pub data SitePuzzle {
+  node_count: Int,
+  links: List<Link<Int>>,
+  targets: List<Int>,
+  sites: List<Site<Int>>,
+}
+
+// Keeps some of the targets, and adds sites until there are `count` of both. Worths are on the
+// scale of the costs, so that many sites nearly pay.
+pub fn with_sites(puzzle: Puzzle, seed: Int, count: Int) -> SitePuzzle {
+  var rng = random.new(seed ^ 1)
+  links = puzzle.links.map(link => Link {
+    ..link,
+    cost: if link.cost > 1000 { link.cost / 2 } else { link.cost },
+  })
+
+  targets = copy puzzle.targets.first_items(1 + min(rng.below(count), rng.below(count)))
+  dearest = links.map(link => link.cost).max() else 0
+  most = min(2 + dearest * (1 + rng.below(3)), steiner.max_total_cost / 2 / count)
+  sites = List.filled_by(count - targets.size, _ => Site<Int> {
+    node: rng.below(puzzle.node_count),
+    worth: rng.below(most),
+  })
+
+  SitePuzzle { node_count: puzzle.node_count, links, targets, sites }
+}
+
+// Says what's wrong with an answer, for any of three budgets. The totals are only compared with the
+// least if there are few targets and sites.
+pub fn fault_in_choice(puzzle: SitePuzzle) -> Text? {
+  SitePuzzle { node_count, links, targets, sites } = puzzle
+  distance = all_distances(node_count, links)
+  is_small = targets.size + sites.size <= 9
+  choices: List<Choice<Int>> = [
+    steiner.choose(node_count, links, targets, sites, Options { exact_steps: 10_000_000 }),
+    steiner.choose(node_count, links, targets, sites, Options { exact_steps: 0, swap_rounds: 0 }),
+    steiner.choose_named(links, targets, sites, Options { exact_steps: 0 }),
+  ]
+
+  groups = steiner.connect(node_count, links, targets, Options { exact_steps: 0 })
+    .trees()
+    .map(tree => tree.targets)
+  positions = List.filled_by(sites.size, at => at)
+  cut_off =
+    positions.filter(at => targets.all(target => distance[target][sites[at].node] == no_way))
+  for choice in choices {
+    if choice.trees().map(one => one.tree.targets) != groups { return "the groups are wrong" }
+    if (choice.plan is :joined(_)) != (groups.size == 1) {
+      return "it's wrongly called joined or separate"
+    }
+
+    if choice.out_of_reach != cut_off { return "the wrong sites are out of reach" }
+  }
+
+  for number, group in groups {
+    own = positions.filter(at => distance[group[0]][sites[at].node] < no_way)
+    least: Int? = if is_small { least_total(puzzle, group, own.map(at => sites[at])) } else { none }
+    is_few = Set.of(group + own.map(at => sites[at].node)).size <= 5
+    for choice in choices {
+      one = choice.trees()[number]
+      if (fault_in_accounts(puzzle, own, one) else fault_in_branches(puzzle, distance, one))
+          is some(fault) {
+        return fault
+      }
+
+      if is_few and not one.tree.is_exact { return "a few targets and sites aren't exact" }
+      best = least else continue
+      if not best <= one.total <= if one.tree.is_exact { best } else { 2 * best } {
+        return "the total is {one.total}, and the least {best}"
+      }
+    }
+  }
+
+  none
+}
+
+// Each site is either joined like a target, or paid for.
+fn least_total(puzzle: SitePuzzle, targets: [Int], sites: [Site<Int>]) -> Int {
+  site = sites.first() else return reference.optimum(puzzle.node_count, puzzle.links, targets)
+  without = least_total(puzzle, targets, sites[1..])
+  if targets.has(site.node) { return without }
+  min(without + site.worth, least_total(puzzle, targets + [site.node], sites[1..]))
+}
+
+fn cost_of(link: Link<Int>) -> Int {
+  if link.is_built { 0 } else { link.cost }
+}
+
+fn worth_on(sites: [Site<Int>], nodes: [Int]) -> Int {
+  sites.sum(site => if nodes.has(site.node) { site.worth } else { 0 })
+}
+
+fn fault_in_accounts(puzzle: SitePuzzle, own: [Int], one: SiteTree<Int>) -> Text? {
+  SiteTree { tree, served, left_out, total } = one
+  if not tree.targets.all(target => tree.nodes.has(target)) { return "a target is missing" }
+  if served != own.filter(at => tree.nodes.has(puzzle.sites[at].node)) {
+    return "the wrong sites are served"
+  }
+
+  if left_out != own.filter(at => not served.has(at)) { return "the wrong sites are left out" }
+  if tree.cost != tree.links.sum(at => cost_of(puzzle.links[at])) { return "the cost is wrong" }
+  if total != tree.cost + left_out.sum(at => puzzle.sites[at].worth) { return "the total is wrong" }
+  none
+}
+
+fn fault_in_branches(puzzle: SitePuzzle, distance: [List<Int>], one: SiteTree<Int>) -> Text? {
+  tree = one.tree
+  used = tree.links.map(at => puzzle.links[at])
+  if tree.nodes[0] != tree.targets[0] or Set.of(tree.nodes).size != used.size + 1 {
+    return "it isn't a tree from the first target"
+  }
+
+  for at, link in used {
+    node = tree.nodes[at + 1]
+    if not tree.nodes[..at + 1].any(
+      earlier => [link.from, link.to].sorted() == [earlier, node].sorted()
+    ) {
+      return "link {at} can't be laid in its turn"
+    }
+
+    var beyond: List<Int> = [node], cost = cost_of(link)
+    for later in at + 1..used.size {
+      if beyond.has(used[later].from) or beyond.has(used[later].to) {
+        beyond.push(tree.nodes[later + 1])
+        cost += cost_of(used[later])
+      }
+    }
+
+    if not tree.targets.any(target => beyond.has(target))
+        and worth_on(puzzle.sites, beyond) <= cost {
+      return "the branch at link {at} doesn't pay"
+    }
+  }
+
+  for at in one.left_out {
+    node = puzzle.sites[at].node
+    worth = worth_on(puzzle.sites, [node])
+    if tree.nodes.any(served => distance[node][served] < worth) {
+      return "node {node} is worth its path"
+    }
+  }
+
+  none
+}
