@@ -8,11 +8,8 @@
 //
 // Costs and worths are doubled here, so that two moats always meet at a whole number.
 
+import ../checks/moats { Moat }
 import ./instance { Cost, Edge, Instance }
-
-// Moat n goes round node n alone, and each later one round two earlier ones. `parent` is the next
-// one out.
-pub data Moat { parent: Int? = none, width: Cost = 0 }
 
 // `tree` has every target, and hasn't been pruned.
 pub data Grown { tree: List<Edge>, moats: List<Moat> }

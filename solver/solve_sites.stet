@@ -1,6 +1,7 @@
 // Solves one instance that has sites to choose among. It isn't simplified first, since what's
 // obvious when every target is required may be wrong when a site can be left out.
 
+import ../checks/moats
 import ./branches { extend, nodes_of, prune, total_of }
 import ./exact
 import ./exact_sites { stops_of, with_all }
@@ -27,7 +28,12 @@ pub fn choose(instance: Instance, worth: [Cost], bare: [Edge], options: Options)
   from_moats = improve(lean, network, worth, grown.tree, options.swap_rounds)
   from_bare = extend(lean, network, worth, copy bare)
   is_bare_better = total_of(lean, worth, from_bare) < total_of(lean, worth, from_moats)
-  Solution { edges: if is_bare_better { from_bare } else { from_moats }, is_exact: false }
+  edges = if is_bare_better { from_bare } else { from_moats }
+  if not moats.vouch_for(grown.moats, lean, worth, total_of(lean, worth, edges)) {
+    panic("the solver's total may be more than twice the least")
+  }
+
+  Solution { edges, is_exact: false }
 }
 
 // Returns a tree whose total is no higher, in which every branch pays, and which leaves out no node
