@@ -1,5 +1,6 @@
 // Shares the caller's sites out among the groups, and says how each group's tree serves its own.
 
+import ../checks/rules
 import ../steiner { Choice, Link, Options, Site, SiteTree, Tree }
 import ./groups { Group }
 import ./instance { Cost }
@@ -14,6 +15,9 @@ pub fn choice_for(
   sites: [Site<Int>],
   options: Options,
 ) -> Choice<Int> {
+  proved require rules.is_acceptable(node_count, links, targets)
+  proved require node_count <= 2 * links.size + targets.size
+
   Solved { split, trees: bare } = solve_groups(node_count, links, targets, options)
   (shares, out_of_reach) = share_sites(sites, split.group_of, bare.size)
   var trees = List<SiteTree<Int>>()
@@ -71,7 +75,7 @@ fn chosen_tree(
 
   used = Set.of(bare.links)
   bare_edges = group.instance.edges.filter(edge => used.has(edge.id))
-  laid_out(group, solve_sites.choose(group.instance, worth, bare_edges, options))
+  laid_out(group, solve_sites.choose(group.instance, worth, bare_edges, options).solution)
 }
 
 fn with_sites(take tree: Tree<Int>, sites: [Site<Int>], own: [Int]) -> SiteTree<Int> {

@@ -2,6 +2,7 @@
 // obvious when every target is required may be wrong when a site can be left out.
 
 import ../checks/moats
+import ../checks/totals { Layout, is_laid, is_least_total, is_near_least_total }
 import ./branches { extend, nodes_of, prune, total_of }
 import ./exact
 import ./exact_sites { stops_of, with_all }
@@ -12,16 +13,32 @@ import ./simplify { keep_cheapest }
 import ./solve { Options, Solution, always_exact_targets }
 import ./swap
 
+pub data Chosen { solution: Solution, total: Int }
+
 // `bare` is the tree for the targets alone. The result's total is never above that one's.
-pub fn choose(instance: Instance, worth: [Cost], bare: [Edge], options: Options) -> Solution {
+pub fn choose(instance: Instance, worth: [Cost], bare: [Edge], options: Options) -> Chosen {
+  claim if result.solution.is_exact {
+    is_least_total(instance, worth, result.total)
+  } else {
+    is_near_least_total(instance, worth, result.total)
+  }
+
   // Several links between the same two nodes shouldn't use up the budget.
   var lean = copy instance
   keep_cheapest(edit lean.edges)
+  prove every rival: Layout {
+    if is_laid(instance, rival) { is_laid(lean, rival) }
+  }
+
   network = Network(lean.node_count, lean.edges)
   all = with_all(lean, stops_of(lean, worth))
   if all.targets.size <= always_exact_targets or exact.fits(all, options.exact_steps) {
     best = exact_sites.best_tree(lean, network, worth)
-    return Solution { edges: best.edges, is_exact: true }
+
+    // The floor is proved, but tracing the tree back isn't.
+    total = total_of(lean, worth, best.edges)
+    if total > best.floor { panic("the exact method's total isn't the least") }
+    return Chosen { solution: Solution { edges: best.edges, is_exact: true }, total }
   }
 
   grown = growth.grow(lean, worth)
@@ -29,11 +46,12 @@ pub fn choose(instance: Instance, worth: [Cost], bare: [Edge], options: Options)
   from_bare = extend(lean, network, worth, copy bare)
   is_bare_better = total_of(lean, worth, from_bare) < total_of(lean, worth, from_moats)
   edges = if is_bare_better { from_bare } else { from_moats }
-  if not moats.vouch_for(grown.moats, lean, worth, total_of(lean, worth, edges)) {
+  total = total_of(lean, worth, edges)
+  if not moats.vouch_for(grown.moats, lean, worth, total) {
     panic("the solver's total may be more than twice the least")
   }
 
-  Solution { edges, is_exact: false }
+  Chosen { solution: Solution { edges, is_exact: false }, total }
 }
 
 // Returns a tree whose total is no higher, in which every branch pays, and which leaves out no node

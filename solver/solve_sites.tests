@@ -7,7 +7,7 @@ test "with no budget, the total is within twice the least, and no worse than ign
   worth = random_worth(seed, instance)
   options = Options { exact_steps: 0, swap_rounds: each(0, 20) }
   bare = solve.solve(instance, options).edges
-  Solution { edges, is_exact } = choose(instance, worth, bare, options)
+  Solution { edges, is_exact } = choose(instance, worth, bare, options).solution
   (total, least) = (total_of(instance, worth, edges), least_total(instance, worth))
   expect joins_targets(instance, edges) and ids(prune(instance, worth, edges)) == ids(edges)
   expect is_exact == (stops_of(instance, worth).size < 5)

@@ -84,10 +84,19 @@ pub fn fault_in_choice(puzzle: SitePuzzle) -> Text? {
 
 // Each site is either joined like a target, or paid for.
 fn least_total(puzzle: SitePuzzle, targets: [Int], sites: [Site<Int>]) -> Int {
-  site = sites.first() else return reference.optimum(puzzle.node_count, puzzle.links, targets)
-  without = least_total(puzzle, targets, sites[1..])
-  if targets.has(site.node) { return without }
-  min(without + site.worth, least_total(puzzle, targets + [site.node], sites[1..]))
+  var least = no_way
+  for set in 0..1 << sites.size {
+    var joined = copy targets, lost = 0
+    for bit, site in sites {
+      if (set >> bit) & 1 == 1 { joined.push_unique(site.node) } else { lost += site.worth }
+    }
+
+    if lost < least {
+      least = min(least, lost + reference.optimum(puzzle.node_count, puzzle.links, joined))
+    }
+  }
+
+  least
 }
 
 fn cost_of(link: Link<Int>) -> Int {

@@ -11,7 +11,7 @@ part of exact
 // Bit i of a set stands for `targets[i + 1]`.
 spec fn has_bit(set: Int, bit: Int) -> Bool { 0 <= bit < 62 and (set >> bit) & 1 == 1 }
 
-spec fn only(bit: Int) -> Int {
+pub spec fn only(bit: Int) -> Int {
   if 0 <= bit < 62 { 1 << bit } else { 0 }
 }
 
@@ -97,15 +97,15 @@ spec fn is_next(instance: Instance, table: [List<Int>]) -> Bool {
 
 spec fn is_part(set: Int, part: Int) -> Bool { 0 < part < set and part & set == part }
 
-spec fn entry(table: [List<Int>], set: Int, node: Int) -> Int {
+pub spec fn entry(table: [List<Int>], set: Int, node: Int) -> Int {
   if 0 <= set < table.size and 0 <= node < table[set].size { table[set][node] } else { 0 }
 }
 
-spec fn fork_cost(table: [List<Int>], part: Int, node: Int) -> Int {
+pub spec fn fork_cost(table: [List<Int>], part: Int, node: Int) -> Int {
   entry(table, part, node) + entry(table, table.size ^ part, node)
 }
 
-spec fn is_tried(set: Int, part: Int) -> Bool { part & set & (set - 1) == part }
+pub spec fn is_tried(set: Int, part: Int) -> Bool { part & set & (set - 1) == part }
 
 // The cost is that of a fork of the table's next set, and no part above `untried` has a cheaper
 // one.
