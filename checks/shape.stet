@@ -14,7 +14,7 @@ pub fn is_sound(links: [Link<Int>], tree: Tree<Int>) -> Bool {
   grows_by_links(links, tree) and ends_at_targets(links, tree) and adds_up(links, tree)
 }
 
-fn grows_by_links(links: [Link<Int>], tree: Tree<Int>) -> Bool {
+pub fn grows_by_links(links: [Link<Int>], tree: Tree<Int>) -> Bool {
   claim if result { is_tree(links, tree) and has_all(tree, tree.targets) }
 
   if tree.links.size != max(tree.nodes.size - 1, 0) { return false }
@@ -56,7 +56,7 @@ fn ends_at_targets(links: [Link<Int>], tree: Tree<Int>) -> Bool {
   true
 }
 
-fn adds_up(links: [Link<Int>], tree: Tree<Int>) -> Bool {
+pub fn adds_up(links: [Link<Int>], tree: Tree<Int>) -> Bool {
   proved require is_tree(links, tree)
   claim result == (tree.cost == bill(links, tree.links))
 

@@ -1,6 +1,8 @@
 // Shares the caller's sites out among the groups, and says how each group's tree serves its own.
 
+import ../checks/paying
 import ../checks/rules
+import ../checks/shape
 import ../steiner { Choice, Link, Options, Site, SiteTree, Tree }
 import ./groups { Group }
 import ./instance { Cost }
@@ -28,10 +30,13 @@ pub fn choice_for(
       bare[at]
     }
 
-    trees.push(with_sites(tree, sites, own))
+    trees.push(with_sites(links, tree, sites, own))
   }
 
-  if trees.is_empty() { trees.push(with_sites(planning.empty_tree(), sites, [])) }
+  if trees.is_empty() {
+    trees.push(with_sites(links, planning.empty_tree(), sites, []))
+  }
+
   choice_of(trees, out_of_reach)
 }
 
@@ -78,10 +83,24 @@ fn chosen_tree(
   laid_out(group, solve_sites.choose(group.instance, worth, bare_edges, options).solution)
 }
 
-fn with_sites(take tree: Tree<Int>, sites: [Site<Int>], own: [Int]) -> SiteTree<Int> {
+fn with_sites(
+  links: [Link<Int>],
+  take tree: Tree<Int>,
+  sites: [Site<Int>],
+  own: [Int],
+) -> SiteTree<Int> {
   nodes = Set.of(tree.nodes)
   served = own.filter(at => nodes.has(sites[at].node))
   left_out = own.filter(at => not nodes.has(sites[at].node))
   total = tree.cost + left_out.sum(at => sites[at].worth)
-  SiteTree { tree, served, left_out, total }
+  one = SiteTree { tree, served, left_out, total }
+
+  // The solvers aren't proved, so their answer is checked by code that is.
+  if not (shape.grows_by_links(links, one.tree)
+      and shape.adds_up(links, one.tree)
+      and paying.all_branches_pay(links, sites, one)) {
+    panic("the solver built a faulty tree")
+  }
+
+  one
 }
