@@ -4,6 +4,7 @@
 pub module
 
 import ./checks/rules
+import ./checks/site_rules
 import ./solver/choosing { choice_for, choice_of }
 import ./solver/naming
 import ./solver/planning
@@ -199,6 +200,15 @@ pub fn choose(
   sites: [Site<Int>],
   options: Options = Options {},
 ) -> Choice<Int> fails Problem {
+  claim succeeds
+    == (rules.is_acceptable(node_count, links, targets)
+      and site_rules.has_usable_worths(links, sites)
+      and every site in sites { 0 <= site.node < node_count })
+  claim if fails Problem(problem) {
+    rules.has_problem(node_count, links, targets, problem)
+      or site_rules.has_site_problem(node_count, links, sites, problem)
+  }
+
   if find_problem(node_count, links, targets) is some(problem) { fail problem }
   if sites.find_where(site => not 0 <= site.node < node_count) is some(at) {
     fail :unknown_site(at)
@@ -221,6 +231,11 @@ pub fn choose_named<Node: Key + Copy + Owned>(
   sites: [Site<Node>],
   options: Options = Options {},
 ) -> Choice<Node> fails Problem {
+  claim succeeds == (rules.has_usable_costs(links) and site_rules.has_usable_worths(links, sites))
+  claim if fails Problem(problem) {
+    rules.has_cost_problem(links, problem) or site_rules.has_worth_problem(links, sites, problem)
+  }
+
   numbered = naming.number(links, targets)
   node_count = numbered.names.size
   if find_problem(node_count, numbered.links, numbered.targets) is some(problem) { fail problem }
@@ -239,6 +254,10 @@ pub fn choose_named<Node: Key + Copy + Owned>(
 }
 
 fn find_worth_problem<Node: Key>(links: [Link<Node>], sites: [Site<Node>]) -> Problem? {
+  proved require rules.has_usable_costs(links)
+  claim (result is none) == site_rules.has_usable_worths(links, sites)
+  claim if result is some(problem) { site_rules.has_worth_problem(links, sites, problem) }
+
   var total = links.sum(link => link.price())
   for at, site in sites {
     if site.worth < 0 { return :negative_worth(at) }

@@ -1,6 +1,6 @@
 // The words that the claims about sites are written in. None of this is compiled.
 
-import ../steiner { Link, Site, SiteTree, Tree }
+import ../steiner { Link, Problem, Site, SiteTree, Tree }
 import ./rules { charge, first_at }
 
 pub spec fn worth_of<Node: Key>(sites: [Site<Node>], at: Int) -> Int {
@@ -82,5 +82,36 @@ pub spec fn every_branch_pays<Node: Key>(
   every top in 1..count {
     branch_sum(parents, targets_in(one.tree), top, count) > 0
       or branch_sum(parents, gains_in(links, sites, one), top, count) > 0
+  }
+}
+
+// README.md's limit is written out here, so that the code's can't drift from it.
+pub spec fn has_usable_worths<Node: Key>(links: [Link<Node>], sites: [Site<Node>]) -> Bool {
+  (every site in sites { site.worth >= 0 })
+    and rules.bill_for_all(links) + sites.sum(site => site.worth) <= 1_000_000_000_000_000_000
+}
+
+pub spec fn has_worth_problem<Node: Key>(
+  links: [Link<Node>],
+  sites: [Site<Node>],
+  problem: Problem,
+) -> Bool {
+  match problem {
+    :negative_worth(at) => worth_of(sites, at) < 0
+    :worths_too_large =>
+      rules.bill_for_all(links) + sites.sum(site => max(site.worth, 0)) > 1_000_000_000_000_000_000
+    else => false
+  }
+}
+
+pub spec fn has_site_problem(
+  node_count: Int,
+  links: [Link<Int>],
+  sites: [Site<Int>],
+  problem: Problem,
+) -> Bool {
+  match problem {
+    :unknown_site(at) => sites.get(at) is some(site) and not 0 <= site.node < node_count
+    else => has_worth_problem(links, sites, problem)
   }
 }
