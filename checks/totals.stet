@@ -57,3 +57,25 @@ pub spec fn is_near_least_total(instance: Instance, worth: [Int], total: Int) ->
     if is_laid(instance, rival) { total <= 2 * total_for(rival, worth) }
   }
 }
+
+pub spec fn is_low_total(instance: Instance, worth: [Int], total: Int, is_exact: Bool) -> Bool {
+  if is_exact {
+    is_least_total(instance, worth, total)
+  } else {
+    is_near_least_total(instance, worth, total)
+  }
+}
+
+pub spec data Places { nodes: [Int] }
+
+pub spec fn hold_stops(places: Places, targets: [Int], worth: [Int]) -> Bool {
+  (every target in targets { places.nodes.has(target) })
+    and every node in 0..worth.size { worth[node] == 0 or places.nodes.has(node) }
+}
+
+// More than five nodes are targets or are worth something.
+pub spec fn has_many_stops(targets: [Int], worth: [Int]) -> Bool {
+  every places: Places {
+    if hold_stops(places, targets, worth) { places.nodes.size > 5 }
+  }
+}

@@ -18,7 +18,7 @@ import ./paths { Network }
 // The stops, in ascending order.
 pub fn stops_of(instance: Instance, worth: [Cost]) -> List<Int> {
   require worth.size == instance.node_count
-  claim are_stops(result, instance.node_count)
+  claim are_stops(result, instance.node_count) and result.all_distinct(stop => stop)
   claim every stop in result {
     stop != instance.targets[0] and (instance.targets.has(stop) or worth[stop] > 0)
   }
@@ -26,7 +26,7 @@ pub fn stops_of(instance: Instance, worth: [Cost]) -> List<Int> {
   is_target = flags(instance.node_count, instance.targets)
   var stops = List<Int>()
   for node in 0..instance.node_count {
-    invariant are_stops(stops, node)
+    invariant are_stops(stops, node) and stops.all_distinct(stop => stop)
 
     if node != instance.targets[0] and (is_target[node] or worth[node] > 0) { stops.push(node) }
   }

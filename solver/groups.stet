@@ -2,8 +2,9 @@
 
 import graph { UnionFind }
 import ../checks/grouping { are_parts, is_in, is_share }
-import ../checks/rules { first_at }
+import ../checks/rules { charge, first_at }
 import ../checks/joining { can_join, has_way, join_images }
+import ../steiner { Link }
 import ./instance { Edge, Instance }
 
 // Node n of the instance is `nodes[n]` of the whole graph. Its edges keep their ids.
@@ -25,6 +26,31 @@ pub spec fn Group.loses_nothing(self, edges: [Edge]) -> Bool {
 // them, or none if it's cut off from every target. `renumbered` gives its number in that group.
 pub data Split { groups: List<Group>, group_of: List<Int?>, renumbered: List<Int> }
 
+// The group at this position is a copy of one part of the caller's graph, which no link leaves.
+pub spec fn Split.mirrors(self, links: [Link<Int>], at: Int) -> Bool {
+  @has_numbered(at) and every id, link in links {
+    charge(links, id) >= 0
+      and is_in(@group_of, link.from, at) == is_in(@group_of, link.to, at)
+      and (not is_in(@group_of, link.from, at)
+        or has_way(
+          @groups[at].instance.edges,
+          number(@renumbered, link.from),
+          number(@renumbered, link.to),
+          charge(links, id),
+        ))
+  }
+}
+
+spec fn Split.has_numbered(self, at: Int) -> Bool {
+  0 <= at < @groups.size
+    and has_own_targets(@groups[at], at, @group_of, @renumbered)
+    and every node in 0..@group_of.size {
+      if is_in(@group_of, node, at) {
+        0 <= number(@renumbered, node) < @groups[at].instance.node_count
+      }
+    }
+}
+
 // A target that repeats is kept once. Every node takes up memory, here and in the later steps, so
 // there can't be more of them than the edges and targets could mention.
 pub fn split(node_count: Int, edges: [Edge], targets: [Int]) -> Split {
@@ -37,6 +63,11 @@ pub fn split(node_count: Int, edges: [Edge], targets: [Int]) -> Split {
   claim are_parts(edges, targets, result.group_of, result.groups.size)
   claim every at in 0..result.groups.size {
     is_share(result.groups[at].targets(), at, targets, targets.size, result.group_of)
+  }
+
+  claim every at in 0..result.groups.size {
+    result.has_numbered(at)
+      and has_edges(result.groups[at], at, edges, result.group_of, result.renumbered)
   }
 
   (group_of, count) = number_parts(node_count, edges, targets)
@@ -110,6 +141,8 @@ fn number_parts(node_count: Int, edges: [Edge], targets: [Int]) -> (List<Int?>, 
 
 // Returns each node's number in its own group.
 fn add_nodes(edit groups: [Group], group_of: [Int?]) -> List<Int> {
+  proved require every group in groups { group.instance.node_count == group.nodes.size }
+  claim every group in groups { group.instance.node_count == group.nodes.size }
   claim result.size == group_of.size and has_nodes(groups, group_of, result, group_of.size)
   claim every at in 0..groups.size {
     groups[at].instance.targets == (old groups)[at].instance.targets
@@ -130,6 +163,7 @@ fn add_edges(edit groups: [Group], edges: [Edge], group_of: [Int?], renumbered: 
   claim every at in 0..groups.size {
     groups[at].nodes == (old groups)[at].nodes
       and groups[at].instance.targets == (old groups)[at].instance.targets
+      and groups[at].instance.node_count == (old groups)[at].instance.node_count
       and has_edges(groups[at], at, edges, group_of, renumbered)
   }
 
@@ -144,6 +178,7 @@ fn add_targets(edit groups: [Group], targets: [Int], group_of: [Int?], renumbere
   proved require every group in groups { group.instance.targets.size == 0 }
   claim every at in 0..groups.size {
     groups[at].instance.edges == (old groups)[at].instance.edges
+      and groups[at].instance.node_count == (old groups)[at].instance.node_count
       and has_own_targets(groups[at], at, group_of, renumbered)
       and is_share(groups[at].targets(), at, targets, targets.size, group_of)
   }
@@ -172,7 +207,7 @@ fn add_targets(edit groups: [Group], targets: [Int], group_of: [Int?], renumbere
   }
 }
 
-spec fn number(renumbered: [Int], node: Int) -> Int { renumbered.get(node) else -1 }
+pub spec fn number(renumbered: [Int], node: Int) -> Int { renumbered.get(node) else -1 }
 
 // Each of the first `count` nodes can be found from its number in its group.
 spec fn has_nodes(groups: [Group], group_of: [Int?], renumbered: [Int], count: Int) -> Bool {

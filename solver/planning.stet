@@ -25,6 +25,11 @@ pub fn solve_groups(
   proved require node_count <= 2 * links.size + targets.size
   claim rules.are_good_trees(links, targets, result.trees)
   claim if result.trees.size >= 2 { rules.must_be_separate(links, result.trees) }
+  claim every at, tree in result.trees {
+    result.split.mirrors(links, at)
+      and tree.targets == result.split.groups[at].targets()
+      and tree.targets.size > 0
+  }
 
   edges = List.filled_by(links.size, id => Edge {
     a: links[id].from,

@@ -2,7 +2,7 @@
 // obvious when every target is required may be wrong when a site can be left out.
 
 import ../checks/moats
-import ../checks/totals { Layout, is_laid, is_least_total, is_near_least_total }
+import ../checks/totals { Layout, Places, has_many_stops, hold_stops, is_laid, is_low_total }
 import ./branches { extend, nodes_of, prune, total_of }
 import ./exact
 import ./exact_sites { stops_of, with_all }
@@ -17,11 +17,8 @@ pub data Chosen { solution: Solution, total: Int }
 
 // `bare` is the tree for the targets alone. The result's total is never above that one's.
 pub fn choose(instance: Instance, worth: [Cost], bare: [Edge], options: Options) -> Chosen {
-  claim if result.solution.is_exact {
-    is_least_total(instance, worth, result.total)
-  } else {
-    is_near_least_total(instance, worth, result.total)
-  }
+  claim is_low_total(instance, worth, result.total, result.solution.is_exact)
+  claim result.solution.is_exact or has_many_stops(instance.targets, worth)
 
   // Several links between the same two nodes shouldn't use up the budget.
   var lean = copy instance
@@ -39,6 +36,12 @@ pub fn choose(instance: Instance, worth: [Cost], bare: [Edge], options: Options)
     total = total_of(lean, worth, best.edges)
     if total > best.floor { panic("the exact method's total isn't the least") }
     return Chosen { solution: Solution { edges: best.edges, is_exact: true }, total }
+  }
+
+  prove every places: Places {
+    if hold_stops(places, instance.targets, worth) { all.targets.size <= places.nodes.size }
+  } by {
+    pigeonhole(all.targets, node => node, places.nodes)
   }
 
   grown = growth.grow(lean, worth)
