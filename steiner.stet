@@ -209,6 +209,13 @@ pub fn choose(
       or site_rules.has_site_problem(node_count, links, sites, problem)
   }
 
+  claim if succeeds {
+    site_rules.is_good_choice(links, targets, sites, result.trees(), result.out_of_reach)
+      and site_rules.is_joined_if_one(result)
+  }
+
+  claim before choice_for(_, _, _, _, passed) { passed == options }
+
   if find_problem(node_count, links, targets) is some(problem) { fail problem }
   if sites.find_where(site => not 0 <= site.node < node_count) is some(at) {
     fail :unknown_site(at)
@@ -236,6 +243,13 @@ pub fn choose_named<Node: Key + Copy + Owned>(
     rules.has_cost_problem(links, problem) or site_rules.has_worth_problem(links, sites, problem)
   }
 
+  claim if succeeds {
+    site_rules.is_good_choice(links, targets, sites, result.trees(), result.out_of_reach)
+      and site_rules.is_joined_if_one(result)
+  }
+
+  claim before choice_for(_, _, _, _, passed) { passed == options }
+
   numbered = naming.number(links, targets)
   node_count = numbered.names.size
   if find_problem(node_count, numbered.links, numbered.targets) is some(problem) { fail problem }
@@ -243,13 +257,13 @@ pub fn choose_named<Node: Key + Copy + Owned>(
 
   numbered_sites = naming.number_sites(sites, numbered.names)
   choice = choice_for(node_count, numbered.links, numbered.targets, numbered_sites, options)
-  named = choice.trees().map(one => SiteTree {
-    tree: naming.with_names(one.tree, numbered.names),
-    served: one.served,
-    left_out: one.left_out,
-    total: one.total,
-  })
-
+  named = choice.trees().map(one => naming.site_tree_with_names(one, numbered.names))
+  proof naming.keeps_the_site_rules(
+    naming.Inputs { links, targets, sites, numbered, numbered_sites },
+    choice.trees(),
+    named,
+    choice.out_of_reach,
+  )
   choice_of(named, choice.out_of_reach)
 }
 

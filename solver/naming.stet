@@ -1,12 +1,17 @@
 // Gives named nodes the numbers that the solvers need, and puts the names back in a tree.
 
-part proofs/names
+part proofs/names, proofs/site_names
 
+import ../checks/paying { positions_of }
 import ../checks/rules {
   are_good_trees, bill, bill_for_all, first_at, has_all, has_any, has_no_dead_end, is_good_tree,
   is_tree, keep_order, list_each_once, must_be_separate, share_out,
 }
-import ../steiner { Link, Site, Tree }
+import ../checks/site_rules {
+  are_grouped, every_branch_pays, has_low_total, hold_all, is_good_choice, is_good_site_tree, is_on,
+  lists_all_in_reach, lost, sites_of, without_sites, worth_at,
+}
+import ../steiner { Link, Site, SiteTree, Tree }
 
 // Node n is called `names[n]`.
 pub data Numbered<Node> { names: List<Node>, links: List<Link<Int>>, targets: List<Int> }
@@ -55,9 +60,10 @@ pub fn number_sites<Node: Key + Copy + Owned>(
   sites: [Site<Node>],
   names: [Node],
 ) -> List<Site<Int>> {
-  var numbers = Map<Node, Int>()
-  for node, name in names { numbers[name] = node }
+  proved require names.all_distinct(name => name)
+  claim are_numbered_sites(names, result, sites)
 
+  numbers = positions_of(names)
   sites.map(site => Site { node: numbers.get(site.node) else -1, worth: site.worth })
 }
 
@@ -70,5 +76,19 @@ pub fn with_names<Node: Key + Copy + Owned>(tree: Tree<Int>, names: [Node]) -> T
     links: tree.links,
     cost: tree.cost,
     is_exact: tree.is_exact,
+  }
+}
+
+pub fn site_tree_with_names<Node: Key + Copy + Owned>(
+  one: SiteTree<Int>,
+  names: [Node],
+) -> SiteTree<Node> {
+  claim is_renamed_with_sites(names, one, result)
+
+  SiteTree {
+    tree: with_names(one.tree, names),
+    served: one.served,
+    left_out: one.left_out,
+    total: one.total,
   }
 }
