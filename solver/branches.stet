@@ -2,7 +2,7 @@
 // node's sites are worth together. Neither step raises the total.
 
 import ./instance { Cost, Edge, Instance, flags, peel, total_cost }
-import ./paths { Network, Queued, is_nearer, unreached }
+import ./paths { Network, unreached }
 
 // The nodes of a tree that has the first target. They may repeat.
 pub fn nodes_of(instance: Instance, tree: [Edge]) -> List<Int> {
@@ -57,13 +57,13 @@ pub fn extend(
   worth: [Cost],
   take tree: List<Edge>,
 ) -> List<Edge> {
-  var distance = List.filled(instance.node_count, unreached), queue = Heap<Queued>()
+  var distance = List.filled(instance.node_count, unreached), queue = Visits(instance.node_count)
   var toward = List.filled_by(instance.node_count, node => node)
   var is_joined = flags(instance.node_count, nodes_of(instance, tree)), most_worth = 0
   for node in 0..instance.node_count {
     if is_joined[node] {
       distance[node] = 0
-      queue.push(Queued { distance: 0, node }, is_nearer)
+      queue.push(node, 0)
     } else {
       most_worth = max(most_worth, worth[node])
     }
@@ -72,12 +72,13 @@ pub fn extend(
   // This is one search, in which each new path becomes a start. A search for each would take
   // quadratic time on a street whose homes each pay only once the one before is joined.
   var step_cost = List<Int?>.filled(instance.node_count, none)
-  while queue.pop(is_nearer) is some(next) {
+  while queue.pop() is some(next) {
     if next.distance > distance[next.node] { continue }
+    queue.counts[next.node] += 1
     var node = next.node
     while worth[next.node] > next.distance and not is_joined[node] {
       (is_joined[node], distance[node]) = (true, 0)
-      queue.push(Queued { distance: 0, node }, is_nearer)
+      queue.push(node, 0)
       node = toward[node]
     }
 
@@ -86,7 +87,7 @@ pub fn extend(
       if through < min(distance[arc.to], most_worth) {
         (distance[arc.to], toward[arc.to]) = (through, next.node)
         step_cost[arc.to] = arc.cost
-        queue.push(Queued { distance: through, node: arc.to }, is_nearer)
+        queue.push(arc.to, through)
       }
     }
   }
@@ -103,3 +104,25 @@ pub fn extend(
 
   tree
 }
+
+// The nodes that are waiting for a visit. The nearest goes first, except that one that has had many
+// visits waits for those that have had far fewer. Otherwise a district that each new path brings a
+// little nearer would be searched again for every one.
+data Visits { waiting: Heap<Visit>, counts: List<Int> }
+
+data Visit { turn: Int, distance: Int, node: Int }
+
+// Few nodes of an ordinary graph have this many.
+const visits_per_turn = 16
+
+fn Visits.new(node_count: Int) -> Visits {
+  Visits { waiting: Heap(), counts: List.filled(node_count, 0) }
+}
+
+fn Visits.push(edit self, node: Int, distance: Int) {
+  @waiting.push(Visit { turn: @counts[node] / visits_per_turn, distance, node }, is_sooner)
+}
+
+fn Visits.pop(edit self) -> Visit? { @waiting.pop(is_sooner) }
+
+fn is_sooner(a: Visit, b: Visit) -> Bool { (a.turn, a.distance) < (b.turn, b.distance) }

@@ -31,3 +31,13 @@ test "pruning finds the best part of a tree, and extending leaves no node that p
     expect nodes.has(node) or nodes.all(served => worth[node] <= distance[served])
   }
 }
+
+test "a node that's visited for each new path is still joined when it pays at last" {
+  // Nodes 0 to 50 are a street. Node 51 is nearer to each than to the one before, and leads to 52.
+  ends = List.filled_by(50, node => (node, node + 1, 1000))
+    + List.filled_by(51, node => (node, 51, 800 - node))
+  street = sample(53, ends + [(51, 52, 1)], [0])
+  (last_worth, edge_count) = each((751, 50), (752, 52))
+  worth = List<Cost>.filled(51, 1001) + [0, last_worth]
+  expect extend(street, Network(53, street.edges), worth, []).size == edge_count
+}

@@ -35,9 +35,9 @@ pub fn Network.new(node_count: Int, edges: [Edge]) -> Network {
 
 pub fn Network.arcs_from(self, node: Int) -> [Arc] { @arcs[@offsets[node]..@offsets[node + 1]] }
 
-pub data Queued { distance: Int, node: Int }
+data Queued { distance: Int, node: Int }
 
-pub fn is_nearer(a: Queued, b: Queued) -> Bool { a.distance < b.distance }
+fn is_nearer(a: Queued, b: Queued) -> Bool { a.distance < b.distance }
 
 // Dijkstra's algorithm, from several starts whose distances are already set. A step from one node
 // to another is taken if it's an improvement and `accept(from, to, new_distance)` agrees.

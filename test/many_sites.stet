@@ -30,6 +30,21 @@ fn homes(edit rng: random.Rng, count: Int, most: Int) -> List<Site<Int>> {
   List.filled_by(count, _ => Site { node: rng.below(size), worth: rng.below(most) })
 }
 
+// The sites are on every other node of a street, and each pays once the one before is joined. Each
+// also brings the tree a little nearer to a large district, which has nothing to offer.
+fn run_street_past_district(district: [Link<Int>]) {
+  end = 20_000
+  var links = district.filter(one => one.from > end), sites = List<Site<Int>>()
+  for node in 0..end by 2 {
+    links.push(Link { from: node, to: node + 1, cost: 1_000_000 })
+    links.push(Link { from: node + 1, to: node + 2, cost: 1 })
+    links.push(Link { from: node, to: size - 1, cost: 800_000 - node })
+    sites.push(Site { node: node + 2, worth: 1_000_002 })
+  }
+
+  run("street past a district", links, [0], sites)
+}
+
 fn main() {
   var rng = random.new(1)
   streets = grid(edit rng, 300)
@@ -49,6 +64,7 @@ fn main() {
 
   fine = streets.map(one => Link { ..one, cost: rng.below(1 << 40) })
   run("grid with large costs", fine, [0], homes(edit rng, 10_000, 1 << 41))
+  run_street_past_district(streets)
   run("line", grid(edit rng, 1), [0], homes(edit rng, size, 120))
 
   star = List.filled_by(size, node => link(edit rng, 0, node))
