@@ -1,5 +1,5 @@
 # steiner
-A Stet package that builds a low-cost tree joining chosen nodes of a graph, through any other nodes that help. This is the Steiner tree problem, which comes up in laying cable and in finding the joins between database tables. The tree is the best possible for a few targets, and never costs more than twice the best for many.
+A Stet package that builds a low-cost tree joining chosen nodes of a graph, through any other nodes that help. This is the Steiner tree problem, which comes up in laying cable and in finding the joins between database tables. The tree is the best possible for a few targets, and never costs more than twice the best for many. It can also choose which [optional sites](#optional-sites) are worth joining.
 
 Add it to your project with `stet add PATH_TO_THIS_FOLDER local/steiner`, and then:
 
@@ -30,9 +30,11 @@ That prints `links [2, 4, 3] cost 6, exact: true`. demo/main.stet lays cable acr
 |-|-|
 | `connect(node_count, links, targets, options)` | Joins the targets, in a graph whose nodes are numbered from 0. Time and memory go by the links and targets, so the numbers can be scattered 32-bit ids. `options` can be left out. |
 | `connect_named(links, targets, options)` | The same, for nodes that are your own names or ids, such as `Text`. |
-| `plan.trees()` | The one tree, or each separate group's tree, as a list. |
+| `choose(node_count, links, targets, sites, options)` | Like `connect`, but also joins the sites that are worth it. |
+| `choose_named(links, targets, sites, options)` | The same, for your own names or ids. |
+| `plan.trees()`, `choice.trees()` | The one tree, or each separate group's tree, as a list. |
 
-Links go both ways, and their costs are whole numbers, so give a length in a small enough unit. Both calls fail with a `Problem` for a node that's out of range, more than 2^32 nodes, a negative cost, or costs that add up to more than 10^18. A built link's cost is ignored.
+Links go both ways, and their costs are whole numbers, so give a length in a small enough unit. The calls fail with a `Problem` for a node that's out of range, more than 2^32 nodes, a negative cost, or costs that add up to more than 10^18. A built link's cost is ignored.
 
 A `Tree` has its `targets`, its `nodes`, its `links` (as positions in your list), its `cost` and `is_exact`. It grows from its first target: `links[i]` joins `nodes[i + 1]` to an earlier node, so you can lay the links or write the joins in that order.
 
@@ -45,7 +47,55 @@ On a grid of a million nodes and two million links, 5 targets take 1 to 3 second
 
 Each separate group gets the whole budget, so many small groups can take far longer than one large one. 100 groups, each of 20 targets among 100 nodes, took 28 seconds. With `Options { exact_steps: 0 }` they took 0.02, and cost 0.3% more.
 
+## Optional sites
+A site is a node and its worth, in the same unit as the costs. `choose` picks the sites and the tree together. It aims for the least *total*, which is the tree's cost plus the worth of the sites that it leaves out.
+
+```stet
+import local/steiner { Link, Site }
+
+fn main() {
+  links: List<Link<Text>> = [
+    Link { from: "exchange", to: "junction", cost: 10 },
+    Link { from: "junction", to: "ash", cost: 2 },
+    Link { from: "junction", to: "birch", cost: 2 },
+    Link { from: "exchange", to: "cedar", cost: 9 },
+  ]
+
+  // Neither of the first two pays alone, but they can share a trench.
+  sites: List<Site<Text>> = [
+    Site { node: "ash", worth: 8 },
+    Site { node: "birch", worth: 8 },
+    Site { node: "cedar", worth: 5 },
+    Site { node: "island", worth: 50 },
+  ]
+
+  choice = steiner.choose_named(links, ["exchange"], sites)
+  for one in choice.trees() {
+    Console.print("serve {one.served} for {one.tree.cost}, leave {one.left_out}, total {one.total}")
+  }
+
+  Console.print("out of reach: {choice.out_of_reach}")
+}
+```
+
+That prints `serve [0, 1] for 14, leave [2], total 19`, and then `out of reach: [3]`.
+
+A `Choice` has a `plan`, which is `:joined` or `:separate` just as it would be with no sites, and the sites that are `out_of_reach`, since no links could join them to a target. Those count in no total. Each group has a `SiteTree`, with its `tree`, the sites that are `served` because their nodes are in it, those that are `left_out`, and its `total`. Sites are given as positions in your list, in ascending order. Several may share a node, and their worths then add up.
+
+Whatever your budgets:
+- Every target is in its group's tree.
+- The total is at most twice the least. It's the least if `tree.is_exact`, and that's always so if the group's targets and sites are on five nodes or fewer.
+- Every branch pays. If a link has no target beyond it, the sites beyond it are worth more than it and the links beyond it cost. So a branch that only breaks even is left out.
+- No left-out node has sites that are worth more than its cheapest path to the tree.
+
+Besides `connect`'s problems, these calls fail with `:negative_worth(position)`, with `:unknown_site(position)` for a numbered site that's outside the graph, and with `:worths_too_large` if the worths, even those out of reach, take the costs past 10^18. A named site that no link or target mentions is just out of reach.
+
+Each group is first solved for its targets alone. If its sites are all on targets or worth nothing, that's its tree, so an empty list of sites gives `connect`'s trees. Otherwise it's solved exactly if that fits `exact_steps`. The default covers about 16 targets and sites among 100 nodes, or 11 among 10,000. The graph isn't simplified for this, so a group that's only exact because it simplifies well may not be once it has a site. A larger group gets Goemans and Williamson's method, and then has its branches pruned, its paths swapped, and any site that's worth its path added. If it does better to add such sites to the targets' own tree, you get that.
+
+A grid of 90,000 nodes with 10,000 sites takes about a second. One of a million nodes with 100,000 sites takes about 25 seconds and 700 MB.
+
 ## What's proved, checked and tested
+### Without sites
 These are for both `connect` and `connect_named`, and are about the calls that return. checks/rules.stet defines their words.
 
 **Proved:**
@@ -71,6 +121,30 @@ These are for both `connect` and `connect_named`, and are about the calls that r
 
 The tests take the optimum from brute force on small graphs, and from two textbook methods in tests/reference.stet on up to about 130 nodes. `stet test --scripts` runs all but the four slowest graphs, which are in slow/large.stet.
 
+### With sites
+These are for both `choose` and `choose_named`, with the same three types of name, and are about the calls that return. checks/site_rules.stet defines their words.
+
+**Proved:**
+- A call fails for the bad input that's listed above, and for nothing else. Your input does have the `Problem` that's reported, at the place that it names.
+- The targets are grouped and ordered by the same rules as without sites, and a tree's nodes begin with its first target. The answer is separate only if no tree could join any two of the groups' targets.
+- Each site is in exactly one list, and each list is in ascending order.
+- A served site's node is in its tree, and a left-out site's isn't.
+- A site that any tree could join to one of a group's targets is in that group's lists. So one that's called out of reach really is.
+- The total is the cost plus the worth of the left-out sites.
+- A group whose targets and listed sites are on five nodes or fewer is always marked exact.
+
+**Checked on every call.** Here too the code that builds a tree isn't proved, and the call panics if its answer fails a check. It's proved that in any answer that gets past those checks:
+- Each tree is made of your links, is connected, has no loop, is in the order for laying, and has all of its group's targets. Its cost is the sum of its links, with the built ones free.
+- Every branch pays, so each leaf is a target or a served site.
+- The total is at most twice that of any tree that has the group's targets. The evidence is the moats that Goemans and Williamson's method draws.
+- If a tree says that it's exact, no tree that has its targets has a lower total.
+
+**Only tested:**
+- That no left-out node is worth more than its cheapest path to the tree.
+- That a site that no links could reach is called out of reach, and not left out.
+- That an empty list of sites gives `connect`'s trees, and that a larger group is exact if that fits `exact_steps`.
+- That a valid input gets an answer, and its time and memory. test/site_sweep.stet judges every rule above on over 75,000 random graphs, and compares 55,000 of them with the least total. test/many_sites.stet times graphs of 90,000 nodes, and slow/many_sites.stet those of a million.
+
 ## Where the proofs are
 | Rule | Files |
 |-|-|
@@ -79,3 +153,7 @@ The tests take the optimum from brute force on small graphs, and from two textbo
 | Exact means the best | Start with checks/joining.stet. solver/proofs/ has the exact method's `table`, and the `far`, `chains` and `forced` steps of simplifying. checks/rivals.stet carries the result back to your links. |
 | Groups | solver/groups.stet and checks/grouping.stet |
 | Names | solver/proofs/names.stet and proved.stet |
+| Every branch pays | checks/paying.stet |
+| A total is at most twice the least | Start with checks/totals.stet. Then checks/moats.stet and checks/moats_proof.stet. |
+| An exact total is the least | solver/proofs/site_table.stet |
+| Sites' lists, groups and names | solver/choosing.stet, and `choices` and `site_names` in solver/proofs/ |

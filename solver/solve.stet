@@ -13,8 +13,8 @@ pub const always_exact_targets = 5
 
 // How much work to spend on each group of targets.
 pub data Options {
-  // A group of more than five targets is solved exactly if that takes at most this many steps. A
-  // step is a nanosecond or so, and every four steps may need a byte of memory.
+  // A group of more than five targets and sites is solved exactly if that takes at most this many
+  // steps. A step is a nanosecond or so, and every four steps may need a byte of memory.
   exact_steps: Size = 1_000_000_000,
   // Otherwise its tree gets at most this many rounds of swapping paths for cheaper ones. A round
   // takes about two searches of the graph.

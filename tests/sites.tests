@@ -154,3 +154,22 @@ test "five nodes are exact with no budget, and twelve among 100 with the usual o
   sites = List.filled_by(2 * count, at => site(u8(8 * (at / 2)), 2 + at))
   expect is_exact(steiner.choose(100, links, [0], sites, options)) == expected
 }
+
+test "README.md's example of sites gives what it says" {
+  links: List<Link<Text>> = [
+    Link { from: "exchange", to: "junction", cost: 10 },
+    Link { from: "junction", to: "ash", cost: 2 },
+    Link { from: "junction", to: "birch", cost: 2 },
+    Link { from: "exchange", to: "cedar", cost: 9 },
+  ]
+  sites: List<Site<Text>> = [
+    Site { node: "ash", worth: 8 },
+    Site { node: "birch", worth: 8 },
+    Site { node: "cedar", worth: 5 },
+    Site { node: "island", worth: 50 },
+  ]
+  choice = steiner.choose_named(links, ["exchange"], sites)
+  :joined(one) = choice.plan else panic("not joined")
+  expect one.served == [0, 1] and one.left_out == [2] and choice.out_of_reach == [3]
+  expect (one.tree.cost, one.total) == (14, 19)
+}
