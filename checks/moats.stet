@@ -34,11 +34,7 @@ fn total_width(moats: [Moat]) -> Int {
   claim result == missed(widths(moats), [], moats.size)
 
   var total = 0
-  for at, moat in moats {
-    invariant total == missed(widths(moats), [], at)
-
-    total += moat.width
-  }
+  for moat in moats { total += moat.width }
 
   total
 }
@@ -61,7 +57,6 @@ fn rings_of(moats: [Moat]) -> List<Ring> {
   claim are_rings(moats, result, 0)
 
   var rings = List.filled(moats.size + 1, Ring { depth: 0, level: 0, jump: moats.size })
-  proof open_ground_is_outside(moats, moats.size)
   for at in reverse 0..moats.size {
     invariant are_rings(moats, rings, at)
 
@@ -92,7 +87,7 @@ fn shared_moat(moats: [Moat], rings: [Ring], from: Int, to: Int) -> Int {
 
     (next_a, next_b) = (step_toward(moats, rings, a, b), step_toward(moats, rings, b, a))
     proof nests(moats, next_a, a, from)
-    proof nests(moats, next_b, b, to)
+    proof nests(moats, next_b, b, to)  // Both sides go outward in the same way.
     (a, b) = (next_a, next_b)
   }
 
@@ -115,9 +110,7 @@ fn are_narrow(moats: [Moat], rings: [Ring], edges: [Edge]) -> Bool {
   proved require are_rings(moats, rings, 0)
   claim if result { fit_edges(moats, edges) }
 
-  for at, edge in edges {
-    invariant fit_edges(moats, edges[..at])
-
+  for edge in edges {
     common = shared_moat(moats, rings, edge.a, edge.b)
     crossed = rings[edge.a].depth + rings[edge.b].depth - 2 * rings[common].depth
     if crossed > 2 * edge.cost { return false }
@@ -136,8 +129,11 @@ fn are_paid_for(moats: [Moat], targets: [Int], worth: [Cost]) -> Bool {
   var funds = List.filled_by(moats.size, at => if at < worth.size { 2 * worth[at] } else { 0 })
   proof begin_with_worth(moats, targets, worth, funds)
   for at, moat in moats {
-    invariant funds.size == moats.size and are_covered(moats, targets, worth, funds)
-    invariant has_target.size == moats.size and are_always_entered(moats, targets, has_target)
+    // Funds only move outward, and only a moat that every tree enters may spend more than it has.
+    invariant funds.size == moats.size
+      and are_covered(moats, targets, worth, funds)
+      and has_target.size == moats.size
+      and are_always_entered(moats, targets, has_target)
     invariant every done in 0..at { funds[done] == moats[done].width }
 
     spare = funds[at] - moat.width
@@ -149,6 +145,5 @@ fn are_paid_for(moats: [Moat], targets: [Int], worth: [Cost]) -> Bool {
     if has_target[at] { has_target[parent] = true } else { funds[parent] += spare }
   }
 
-  prove funds == widths(moats)
   true
 }

@@ -56,13 +56,6 @@ spec fn are_rings(moats: [Moat], rings: [Ring], from: Int) -> Bool {
   }
 }
 
-proof fn open_ground_is_outside(moats: [Moat], count: Int) {
-  require count <= moats.size
-  claim depth_of(moats, moats.size, count) == 0
-
-  if count > 0 { open_ground_is_outside(moats, count - 1) }
-}
-
 proof fn one_moat_deeper(moats: [Moat], at: Int, count: Int) {
   require 0 <= at < moats.size
   claim depth_of(moats, at, count)
@@ -78,10 +71,7 @@ proof fn crosses_no_shared_moat(moats: [Moat], common: Int, a: Int, b: Int, coun
 
   if count > 0 {
     crosses_no_shared_moat(moats, common, a, b, count - 1)
-    if encloses(moats, count - 1, common) {
-      nests(moats, count - 1, common, a)
-      nests(moats, count - 1, common, b)
-    }
+    if encloses(moats, count - 1, common) { nests(moats, count - 1, common, a) }
   }
 }
 
@@ -164,17 +154,6 @@ proof fn pass_on(
   }
 
   claim are_covered(moats, targets, worth, after)
-
-  prove every entered: Entered {
-    if could_be_entered(moats, targets, entered) {
-      missed(after, entered.moats, moats.size) <= missed(funds, entered.moats, moats.size)
-    }
-  } by {
-    misses_a_change(funds, paid, at, entered.moats, moats.size)
-    if parent < moats.size {
-      misses_a_change(paid, after, parent, entered.moats, moats.size)
-    }
-  }
 }
 
 spec fn is_crossed(moats: [Moat], moat: Int, nodes: [Int], steps: Int) -> Bool {

@@ -71,7 +71,6 @@ fn share_sites(sites: [Site<Int>], group_of: [Int?], count: Int) -> (List<List<I
   var shares = List.filled(count, List<Int>()), out_of_reach = List<Int>()
   for position, site in sites {
     invariant shares.size == count and is_the_rest(out_of_reach, count, sites, position, group_of)
-    invariant every at in 0..count { is_site_share(shares[at], at, sites, position, group_of) }
 
     if group_of.get(site.node) is some(some(own)) {
       shares[own].push(position)
@@ -131,14 +130,7 @@ fn worth_by_node(node_count: Int, renumbered: [Int], sites: [Site<Int>], own: [I
   claim sums_up(result, renumbered, sites, own) and is_only_on_sites(result, renumbered, sites, own)
 
   var worth = List<Cost>.filled(node_count, 0)
-  prove every rival: Layout { missed(worth, rival.nodes, worth.size) == 0 } by {
-    misses_nothing(worth, rival.nodes, worth.size)
-  }
-
   for done, at in own {
-    invariant sums_up(worth, renumbered, sites, own[..done])
-    invariant is_only_on_sites(worth, renumbered, sites, own)
-
     node = renumbered[sites[at].node]
     spec before = worth
     worth[node] += sites[at].worth

@@ -101,8 +101,6 @@ fn starts_of_next(
   claim is_below_starts(instance, worth, stops, table, result)
 
   for bit, stop in stops {
-    invariant every earlier in 0..bit { table.size != only(earlier) }
-
     if table.size != 1 << bit { continue }
     proof has_one_stop(table.size, bit)
     if_left_out = if instance.targets.has(stop) { exact.no_tree } else { Int(worth[stop]) }

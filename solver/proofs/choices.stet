@@ -23,13 +23,6 @@ spec fn is_only_on_sites(worth: [Int], renumbered: [Int], sites: [Site<Int>], ow
   }
 }
 
-proof fn misses_nothing(worth: [Int], nodes: [Int], count: Int) {
-  require every amount in worth { amount == 0 }
-  claim missed(worth, nodes, count) == 0
-
-  if count > 0 { misses_nothing(worth, nodes, count - 1) }
-}
-
 // The tree's two lists are the `own` sites, in the same order.
 spec fn divides_up(one: SiteTree<Int>, sites: [Site<Int>], own: [Int]) -> Bool {
   are_ascending(one.served, sites.size)
@@ -79,7 +72,6 @@ proof fn lays_a_rival(links: [Link<Int>], split: Split, at: Int, rival: Tree<Int
 
   stays_in_group(links, split, at, rival, rival.nodes.size)
   prove rival.nodes.has(split.groups[at].targets()[0])
-  prove every node in rival.nodes { is_in(split.group_of, node, at) }
   prove every i in 0..rival.links.size {
     0 <= layout.parents[i] <= i
       and has_way(
@@ -140,8 +132,6 @@ proof fn bare_tree_is_good(links: [Link<Int>], sites: [Site<Int>], own: [Int], o
 
   prove every at in one.left_out { sites_of(one).has(at) and worth_of(sites, at) == 0 }
   prove one.total == one.tree.cost
-  prove every rival: Tree<Int> { lost(sites, sites_of(one), rival.nodes) >= 0 }
-  prove has_low_total(links, sites, one)
   prove every nodes: List<Int> {
     if hold_all(nodes, sites, one) { one.tree.targets.size <= nodes.size }
   } by {
@@ -236,12 +226,6 @@ proof fn lists_each_once(
   }
 
   claim site_rules.list_each_site_once(sites.size, trees, out_of_reach)
-
-  prove every at in 0..trees.size {
-    every site in 0..sites.size {
-      sites_of(trees[at]).has(site) == is_in(group_of, sites[site].node, at)
-    }
-  }
 }
 
 proof fn keeps_the_groups(

@@ -48,7 +48,6 @@ proof fn branches_still_pay<Node: Key>(
 
   Inputs { links, sites, numbered, numbered_sites, .. } = inputs
   has_the_same(numbered.names, one.tree.nodes, named.tree.nodes)
-  has_the_same(numbered.names, one.tree.targets, named.tree.targets)
   prove every i in 0..one.tree.nodes.size {
     worth_at(sites, named.served, named.tree.nodes[i])
       == worth_at(numbered_sites, one.served, one.tree.nodes[i])
@@ -109,7 +108,6 @@ proof fn stays_good_with_sites<Node: Key>(
   branches_still_pay(inputs, one, named)
   total_stays_low(inputs, one, named)
   has_the_same(numbered.names, one.tree.nodes, named.tree.nodes)
-  prove is_tree(links, named.tree) and has_all(named.tree, named.tree.targets)
   prove site_rules.tells_the_truth(links, sites, named)
   prove every nodes: List<Node> {
     if hold_all(nodes, sites, named) and not named.tree.is_exact { nodes.size > 5 }

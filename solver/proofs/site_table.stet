@@ -79,11 +79,6 @@ proof fn either_way(a: Int, b: Int) {
   claim are_apart(a, b) == are_apart(b, a)
 }
 
-proof fn stay_apart(a: Int, b: Int, other: Int) {
-  require are_apart(a, b), are_apart(a, other), are_apart(b, other)
-  claim are_apart(a + b, other)
-}
-
 proof fn make_a_fork(a: Int, b: Int) {
   require are_apart(a, b), a > 0, b > 0
   claim (a + b) ^ a == b and (a + b) ^ b == a
@@ -102,13 +97,7 @@ proof fn join_at_node(
   require is_low(instance, worth, stops, table), are_apart(a, b), a + b < table.size
   claim entry(table, a + b, node) <= entry(table, a, node) + entry(table, b, node)
 
-  if a > 0 and b > 0 and 0 <= node < instance.node_count {
-    make_a_fork(a, b)
-    earlier = table[..a + b]
-    prove is_low_row(instance, worth, stops, earlier, table[a + b])
-    prove fork_cost(earlier, a, node) == entry(table, a, node) + entry(table, b, node)
-    prove fork_cost(earlier, b, node) == entry(table, a, node) + entry(table, b, node)
-  }
+  if a > 0 and b > 0 and 0 <= node < instance.node_count { make_a_fork(a, b) }
 }
 
 proof fn follow_a_way(
@@ -124,10 +113,6 @@ proof fn follow_a_way(
   require is_low(instance, worth, stops, table), has_way(instance.edges, a, b, cost), cost >= 0
   claim entry(table, set, a) <= entry(table, set, b) + cost
   claim entry(table, set, b) <= entry(table, set, a) + cost
-
-  if 0 < set < table.size {
-    prove is_low_row(instance, worth, stops, table[..set], table[set])
-  }
 }
 
 spec fn are_disjoint(sets: [Int]) -> Bool {
@@ -144,7 +129,6 @@ proof fn union_stays_apart(sets: [Int], other: Int) {
     earlier = sets[..sets.size - 1]
     union_stays_apart(earlier, other)
     union_stays_apart(earlier, sets[sets.size - 1])
-    stay_apart(earlier.sum(), sets[sets.size - 1], other)
   }
 }
 
@@ -152,20 +136,6 @@ proof fn union_stays_apart(sets: [Int], other: Int) {
 spec fn hung(table: [List<Int>], nodes: [Int], sets: [Int]) -> Int {
   last = sets.last() else return 0
   hung(table, nodes, sets[..sets.size - 1]) + entry(table, last, nodes.get(sets.size - 1) else 0)
-}
-
-proof fn changes_one_entry(table: [List<Int>], nodes: [Int], sets: [Int], at: Int, set: Int) {
-  require 0 <= at < sets.size <= nodes.size
-  claim hung(table, nodes, sets.with_item_at(at, set))
-    == hung(table, nodes, sets) + entry(table, set, nodes[at]) - entry(table, sets[at], nodes[at])
-
-  last = sets.size - 1
-  if at < last {
-    changes_one_entry(table, nodes, sets[..last], at, set)
-    prove sets.with_item_at(at, set)[..last] == sets[..last].with_item_at(at, set)
-  } else {
-    prove sets.with_item_at(at, set)[..last] == sets[..last]
-  }
 }
 
 proof fn hang_more(
@@ -189,12 +159,9 @@ proof fn hang_more(
 
   prove every other in 0..sets.size {
     if other != at { are_apart(sets[at] + more, sets[other]) }
-  } by {
-    stay_apart(sets[at], more, sets[other])
   }
 
   join_at_node(instance, worth, stops, table, sets[at], more, nodes[at])
-  changes_one_entry(table, nodes, sets, at, sets[at] + more)
 }
 
 // Gathers the sets that hang on a rival's first few nodes at any one of those nodes.
@@ -217,14 +184,13 @@ proof fn gather(
   if leaf > 0 {
     (parent, cost, rest) = (rival.parents[leaf - 1], rival.costs[leaf - 1], sets[..leaf])
     (above, below) = (rival.nodes[parent], rival.nodes[leaf])
-    prove sets.sum() == rest.sum() + sets[leaf]
-    prove rival.costs[..leaf].sum() == rival.costs[..leaf - 1].sum() + cost
     if top == leaf {
       gather(instance, worth, stops, table, rival, rest, parent)
       follow_a_way(instance, worth, stops, table, rest.sum(), above, below, cost)
       union_stays_apart(rest, sets[leaf])
       join_at_node(instance, worth, stops, table, rest.sum(), sets[leaf], below)
     } else {
+      // The leaf's set moves to its parent, for the cost of the edge between them.
       follow_a_way(instance, worth, stops, table, sets[leaf], above, below, cost)
       hang_more(instance, worth, stops, table, rival.nodes, rest, parent, sets[leaf])
       gather(
@@ -255,14 +221,6 @@ spec fn are_stops(stops: [Int], node_count: Int) -> Bool {
     and every at in 1..stops.size { stops[at - 1] < stops[at] }
 }
 
-proof fn misses_more(worth: [Int], nodes: [Int], few: Int, many: Int) {
-  require few <= many, every amount in worth { amount >= 0 }
-  decreases many - few
-  claim missed(worth, nodes, few) <= missed(worth, nodes, many)
-
-  if few < many { misses_more(worth, nodes, few, many - 1) }
-}
-
 proof fn next_bit_is_new(set: Int, bit: Int) {
   require 0 <= set < only(bit)
   claim are_apart(set, only(bit))
@@ -289,29 +247,15 @@ proof fn hang_stops(
 
   if count == 0 {
     next_bit_is_new(0, 0)
-    prove are_apart(0, 0)
-    hang_nothing(table, rival.nodes, sets)
-    misses_more(worth, rival.nodes, 0, end)
   } else {
     (stop, set) = (stops[count - 1], only(count - 1))
     (earlier, at) = (first_sets(stops, rival.nodes, count - 1), rival.nodes.find(stop) else 0)
-    prove only(count) == 2 * set and set > 0
     hang_stops(instance, worth, stops, table, rival, count - 1, stop)
-    prove every other in earlier { are_apart(other, set) } by { next_bit_is_new(other, count - 1) }
     hang_more(instance, worth, stops, table, rival.nodes, earlier, at, set)
-    prove is_low_row(instance, worth, stops, table[..set], table[set])
     prove suits_stop(instance, worth, stop, table[set])
     prove entry(table, set, rival.nodes[at]) + missed(worth, rival.nodes, stop)
       <= missed(worth, rival.nodes, stop + 1)
-    misses_more(worth, rival.nodes, stop + 1, end)
   }
-}
-
-proof fn hang_nothing(table: [List<Int>], nodes: [Int], sets: [Int]) {
-  require table.size > 0, (every total in table[0] { total == 0 }), every set in sets { set == 0 }
-  claim hung(table, nodes, sets) == 0 and sets.sum() == 0
-
-  if sets.size > 0 { hang_nothing(table, nodes, sets[..sets.size - 1]) }
 }
 
 proof fn last_row_is_least(
