@@ -91,7 +91,8 @@ fn least_total(puzzle: SitePuzzle, targets: [Int], sites: [Site<Int>]) -> Int {
       if (set >> bit) & 1 == 1 { joined.push_unique(site.node) } else { lost += site.worth }
     }
 
-    if lost < least {
+    // There's no need to try paying for a site whose node is joined anyway.
+    if lost < least and lost + worth_on(sites, joined) == sites.sum(site => site.worth) {
       least = min(least, lost + reference.optimum(puzzle.node_count, puzzle.links, joined))
     }
   }
