@@ -1,19 +1,22 @@
 # Notes
 
 ## Open questions about the spec
-None.
+- What if my promised links make a loop? The ticket for promised links doesn't say, and no answer could keep both rule 1 and rule 11. So the call is refused with `:promised_loop`, which names the first link in my list that closes one. That covers a promised link from a node to itself, and two between the same nodes, built or not. Allowing such a loop would mean that an answer is no longer always a tree.
 
 ## Rules that must always hold
 1. All my targets are in one tree, whatever that costs. It's made of my own links, with no loop in it.
 2. I'm never sent down a dead end: each leaf of the tree is one of my targets or a served site, and a branch with no target is worth more than it costs.
-3. I never pay more than twice what the best tree costs. With sites, that goes for the total.
-4. If the answer says that it's exact, there's no cheaper tree. With sites, there's none with a lower total.
+3. I never pay more than twice what the best tree that keeps my promises costs. With sites, that goes for the total.
+4. If the answer says that it's exact, there's no cheaper tree that keeps my promises. With sites, there's none with a lower total.
 5. The cost that I'm told is what the tree's links add up to, and I don't pay again for one that's already built. The total is that cost plus the worth of the left-out sites.
 6. My targets are only split into groups when no links could join them, and none of them goes missing.
 7. A group whose targets and sites are on up to five nodes always gets an exact tree, however large the graph.
 8. If my input is valid, I get an answer, however large my nodes' numbers are.
 9. Each of my sites is reported once, and truly: served, left out or out of reach.
 10. No left-out node has sites worth more than its cheapest path to the tree.
+11. No answer leaves out a link that I promised, whatever my budgets. It's in its group's tree, and is paid for once, unless it's built.
+
+In all of these rules, both ends of a promised link count as my targets.
 
 ## Other rules that a user would notice
 - "A few" targets means five. A larger group is solved exactly if that fits a budget that the caller can change.
@@ -22,10 +25,10 @@ None.
 - The options' budgets are for each group, so one group's tree doesn't depend on the others. A whole call has no limit.
 - Among equally cheap trees, neither built links nor fewer links win. Only cost counts.
 - A named target that no link mentions isn't refused. Like any target with no links, it's a group by itself.
-- With no targets, the result is one empty tree, which is exact and costs nothing.
-- A target that's given twice counts once. Groups, and the targets in each, are in the order that they were first given.
-- Links from a node to itself, and several links between the same two nodes, are allowed.
-- A built link is only in the tree if it leads to a target, or is in a branch that pays.
+- With no targets and no promised links, the result is one empty tree, which is exact and costs nothing.
+- A target that's given twice counts once. Groups, and the targets in each, are in the order that they were first given. The ends of promised links come after my own targets, in the order of my links, with each `from` before its `to`.
+- Links from a node to itself, and several links between the same two nodes, are allowed, so long as the promised ones make no loop.
+- A built link is only in the tree if it's promised, leads to a target, or is in a branch that pays.
 - The same input always gives the same tree. Which of two equally good trees that is, isn't promised.
 - A group whose sites are all on targets, or worth nothing, gets the tree that it would with no sites.
-- If the links or targets have a problem and so do the sites, the first kind is the one that's reported.
+- If the links or targets have a problem and so do the sites, the first kind is the one that's reported. A loop of promises is of the first kind, and comes after the others of that kind.
