@@ -30,7 +30,17 @@ pub fn flags(node_count: Int, nodes: [Int]) -> List<Bool> {
 // include the targets, and be connected among themselves.
 pub fn Instance.tree_over(self, nodes: [Int]) -> List<Edge> {
   is_chosen = flags(@node_count, nodes)
-  var edges = @edges.filter(edge => is_chosen[edge.a] and is_chosen[edge.b])
+  @cheapest_tree_of(@edges.filter(edge => is_chosen[edge.a] and is_chosen[edge.b]))
+}
+
+// Swaps the promised edges into a tree, and drops the dead ends that this leaves. They have to be
+// free, run between targets and make no loop. The result then costs no more, and has no new node.
+pub fn Instance.with_promised(self, promised: [Edge], take tree: List<Edge>) -> List<Edge> {
+  if promised.is_empty() { tree } else { @cheapest_tree_of(promised + tree) }
+}
+
+// Kruskal's method, less the dead ends. Of two edges that cost the same, the earlier goes in first.
+fn Instance.cheapest_tree_of(self, take edges: List<Edge>) -> List<Edge> {
   edges.sort_by_int(edge => edge.cost)
 
   var joined = UnionFind.new()
