@@ -11,8 +11,14 @@ import ./solver/planning
 import ./solver/solve
 
 // A link that could be used, in either direction. One that's already built is free, whatever its
-// cost says.
-pub data Link<Node> { from: Node, to: Node, cost: Int, is_built: Bool = false }
+// cost says. One that's promised is always used, and its ends count as targets.
+pub data Link<Node> {
+  from: Node,
+  to: Node,
+  cost: Int,
+  is_built: Bool = false,
+  is_promised: Bool = false,
+}
 
 // What a tree pays for using this link.
 pub fn Link.price(self) -> Int {
@@ -20,7 +26,8 @@ pub fn Link.price(self) -> Int {
 }
 
 pub data Tree<Node> {
-  // The targets that it joins, in the order that they were given.
+  // The targets that it joins, in the order that they were given. The ends of promised links come
+  // after the caller's own.
   targets: List<Node>,
   // All its nodes, beginning with the first target.
   nodes: List<Node>,
@@ -28,7 +35,8 @@ pub data Tree<Node> {
   // they can be laid, or written as joins, in this order.
   links: List<Int>,
   cost: Int,
-  // True if no tree joins these targets for less. If it's false, one may or may not.
+  // True if no tree that has these targets and their promised links costs less. If it's false, one
+  // may or may not.
   is_exact: Bool,
 }
 
@@ -108,8 +116,8 @@ Problem is Shown {
   }
 }
 
-// Joins the targets, in a graph whose nodes are `0..node_count`. With no targets, the tree is
-// empty.
+// Joins the targets, in a graph whose nodes are `0..node_count`. With no targets and no
+// promised links, the tree is empty.
 pub fn connect(
   node_count: Size,
   links: [Link<Int>],

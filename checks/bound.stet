@@ -5,9 +5,12 @@
 // the graph is placed somewhere on this drawing, so that the way between a link's ends is at most
 // twice the link's price. A tree that joins a group's targets has to travel up all of their stems,
 // so twice its cost is at least the sum of their heights.
+//
+// What's sunk in promised links is left out, of both the prices and the tree's cost.
 
 part bound_proof
 
+import ../solver/promising { extra_price, sunk_cost }
 import ../steiner { Link, Tree }
 import ./rules { bill, charge, has_all, is_tree, is_within_twice, runs_between }
 
@@ -31,7 +34,10 @@ pub fn are_within_twice(links: [Link<Int>], trees: [Tree<Int>], drawing: Dendrog
   for tree in trees {
     end = first + tree.targets.size
     if not stand_on(drawing, first, end, tree.targets) { return false }
-    if tree.cost > total_height(drawing.stems, first + 1, end) { return false }
+    if tree.cost - sunk_cost(links, tree.links) > total_height(drawing.stems, first + 1, end) {
+      return false
+    }
+
     prove every rival: Tree<Int> {
       if is_tree(links, rival) and has_all(rival, tree.targets) {
         heights(drawing.stems, first + 1, end) <= 2 * bill(links, rival.links)
@@ -48,11 +54,13 @@ pub fn are_within_twice(links: [Link<Int>], trees: [Tree<Int>], drawing: Dendrog
 }
 
 fn fits(drawing: Dendrogram, link: Link<Int>) -> Bool {
-  claim if result { span(drawing, link, drawing.stems.size) <= 2 * link.price() }
+  claim if result {
+    span(drawing, link, drawing.stems.size) <= 2 * extra_price(link)
+  }
 
   from = drawing.points.get(link.from) else return false
   to = drawing.points.get(link.to) else return false
-  distance(drawing.stems, from, to) <= 2 * link.price()
+  distance(drawing.stems, from, to) <= 2 * extra_price(link)
 }
 
 // The length of the way between two points. The one on the later stem climbs, until they share one.

@@ -110,7 +110,7 @@ fn tree_for(
   used = Set.of(bare.links)
   bare_edges = group.instance.edges.filter(edge => used.has(edge.id))
   chosen = solve_sites.choose(group.instance, worth, bare_edges, options)
-  one = with_sites(links, laid_out(group, chosen.solution), sites, own)
+  one = with_sites(links, laid_out(links, group, chosen.solution), sites, own)
   if one.total != chosen.total { panic("the solver's total isn't its tree's") }
   proof chosen_total_is_low(links, split, at, sites, own, worth, one)
   proof many_stops_take_many_nodes(links, split, at, sites, own, worth, one)

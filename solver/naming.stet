@@ -28,7 +28,13 @@ pub fn number<Node: Key + Copy + Owned>(links: [Link<Node>], targets: [Node]) ->
 
     from = number_of(edit numbers, link.from)
     to = number_of(edit numbers, link.to)
-    numbered_links.push(Link { from, to, cost: link.cost, is_built: link.is_built })
+    numbered_links.push(Link {
+      from,
+      to,
+      cost: link.cost,
+      is_built: link.is_built,
+      is_promised: link.is_promised,
+    })
   }
 
   for at, target in targets {

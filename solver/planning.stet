@@ -10,6 +10,7 @@ import ../steiner { Link, Options, Tree }
 import ./dendrogram
 import ./groups { Group, Split }
 import ./instance { Edge, peel, total_cost }
+import ./promising { extra_price, promised_edges, promised_ends, sunk_cost }
 import ./solve { Solution }
 
 // The groups, and a tree for each. With no targets, there are none.
@@ -34,13 +35,14 @@ pub fn solve_groups(
   edges = List.filled_by(links.size, id => Edge {
     a: links[id].from,
     b: links[id].to,
-    cost: links[id].price(),
+    cost: extra_price(links[id]),
     id,
   })
 
-  split = groups.split(node_count, edges, targets)
-  trees = split.groups.map(group => tree_for(group, options))
-  proof grouping.keeps_the_rules(links, edges, targets, split.group_of, trees)
+  all_targets = targets + promised_ends(links)
+  split = groups.split(node_count, edges, all_targets)
+  trees = split.groups.map(group => tree_for(links, group, options))
+  proof grouping.keeps_the_rules(links, edges, all_targets, split.group_of, trees)
   prove every at in 0..trees.size {
     if trees[at].is_exact { rules.is_cheapest(links, trees[at]) }
   } by {
@@ -63,27 +65,29 @@ pub fn empty_tree() -> Tree<Int> {
   Tree { targets: [], nodes: [], links: [], cost: 0, is_exact: true }
 }
 
-fn tree_for(group: Group, options: Options) -> Tree<Int> {
+fn tree_for(links: [Link<Int>], group: Group, options: Options) -> Tree<Int> {
   claim result.targets == group.targets() and rules.begins_at_first_target(result)
   claim result.is_exact or result.targets.size > 5
   claim if result.is_exact { joining.is_least(group.instance, result.cost) }
 
-  laid_out(group, solve.solve(group.instance, options))
+  promised = promised_edges(links, group.instance)
+  laid_out(links, group, solve.solve(group.instance, options, promised))
 }
 
 // Puts a solution in the caller's terms, and in the order for laying.
-pub fn laid_out(group: Group, solution: Solution) -> Tree<Int> {
+pub fn laid_out(links: [Link<Int>], group: Group, solution: Solution) -> Tree<Int> {
   Group { nodes, instance } = group
   Solution { edges, is_exact } = solution
 
   // Peeling the tree down to its first target, and then going backward, grows it from there.
   root = instance.targets[0]
   grown = peel(instance.node_count, edges, [root]).reversed()
+  used = grown.map(step => edges[step.edge].id)
   Tree {
     targets: instance.targets.map(target => nodes[target]),
     nodes: [nodes[root]] + grown.map(step => nodes[step.leaf]),
-    links: grown.map(step => edges[step.edge].id),
-    cost: total_cost(edges),
+    links: used,
+    cost: total_cost(edges) + sunk_cost(links, used),
     is_exact,
   }
 }

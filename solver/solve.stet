@@ -23,7 +23,8 @@ pub data Options {
 
 pub data Solution { edges: List<Edge>, is_exact: Bool }
 
-pub fn solve(original: Instance, options: Options) -> Solution {
+// The tree has the `promised` edges, which have to be free, run between targets and make no loop.
+pub fn solve(original: Instance, options: Options, promised: [Edge] = []) -> Solution {
   claim if result.is_exact { is_least(original, cost_of(result.edges)) }
   claim result.is_exact or original.targets.size > always_exact_targets
 
@@ -33,11 +34,12 @@ pub fn solve(original: Instance, options: Options) -> Solution {
   if instance.targets.size > always_exact_targets
       and not exact.fits(instance, options.exact_steps) {
     tree = swap.improve(instance, network, join_nearby(instance, network), options.swap_rounds)
-    return Solution { edges: simplified.restore(original, tree), is_exact: false }
+    edges = original.with_promised(promised, simplified.restore(original, tree))
+    return Solution { edges, is_exact: false }
   }
 
   best = exact.best_tree(instance, network)
-  edges = simplified.restore(original, best.edges)
+  edges = original.with_promised(promised, simplified.restore(original, best.edges))
 
   // The floor is proved, but tracing the tree back and restoring it aren't.
   if total_cost(edges) > simplified.original_floor(best.floor) {

@@ -78,7 +78,7 @@ fn spanning_cost(distance: [List<Int>], nodes: [Int]) -> Int {
 pub fn all_distances(node_count: Int, links: [Link<Int>]) -> List<List<Int>> {
   var distance = List.filled(node_count, List.filled(node_count, no_way))
   for node in 0..node_count { distance[node][node] = 0 }
-  for Link { from, to, cost, is_built } in links {
+  for Link { from, to, cost, is_built, is_promised: _ } in links {
     distance[from][to] = min(distance[from][to], if is_built { 0 } else { cost })
     distance[to][from] = distance[from][to]
   }

@@ -1,0 +1,30 @@
+// What promised links mean to the solvers. Every tree that keeps the promises pays the same for
+// them, so that cost is *sunk*. The solvers see such a link as a free edge between two targets, and
+// its price is added back afterward.
+
+import ../steiner { Link }
+import ./instance { Edge, Instance }
+
+// The ends of the promised links, in the order in which they count as targets.
+pub fn promised_ends<Node: Key + Copy + Owned>(links: [Link<Node>]) -> List<Node> {
+  var ends = List<Node>()
+  for link in links {
+    if link.is_promised { ends.extend([link.from, link.to]) }
+  }
+
+  ends
+}
+
+pub fn promised_edges(links: [Link<Int>], instance: Instance) -> List<Edge> {
+  instance.edges.filter(edge => links[edge.id].is_promised)
+}
+
+// What it costs to use a link, on top of what's sunk.
+pub fn extra_price(link: Link<Int>) -> Int {
+  if link.is_promised { 0 } else { link.price() }
+}
+
+// What there is to pay for the promised links among those at these positions.
+pub fn sunk_cost(links: [Link<Int>], used: [Int]) -> Int {
+  used.sum(at => if links[at].is_promised { links[at].price() } else { 0 })
+}

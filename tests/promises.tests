@@ -1,0 +1,86 @@
+// Worked cases for promised links. Each node is a letter.
+
+import steiner { Link, Options, Plan, Tree, max_node_count, max_total_cost }
+
+fn link(from: u8, to: u8, cost: Int) -> Link<Int> { Link { from, to, cost } }
+
+fn promised(from: u8, to: u8, cost: Int) -> Link<Int> { Link { from, to, cost, is_promised: true } }
+
+fn built(link: Link<Int>) -> Link<Int> { Link { ..link, is_built: true } }
+
+fn nodes(letters: Str) -> List<Int> { letters.bytes.map(letter => Int(letter)) }
+
+// These loops make room for 256 nodes, so that their numbers are used as they are.
+const padding: List<Link<Int>> = List.filled(128, link(0, 0, 0))
+
+// Asks in each of three ways: by name, by numbers that are mostly unused, and by numbers that are
+// used as they are.
+fn ask(links: [Link<Int>], targets: Str, options: Options = Options {}) -> Plan<Int> {
+  match each(0..3) {
+    0 => steiner.connect_named(links, nodes(targets), options)
+    1 => steiner.connect(max_node_count, links, nodes(targets), options)
+    else => steiner.connect(256, links + padding, nodes(targets), options)
+  }
+}
+
+fn exact(targets: Str, in_tree: Str, links: [Int], cost: Int) -> Tree<Int> {
+  Tree { targets: nodes(targets), nodes: nodes(in_tree), links: copy links, cost, is_exact: true }
+}
+
+test "a promised link is used, though its way is dearer" {
+  (is_promised, expected) =
+    each((true, exact("XYA", "XAY", [1, 2], 6)), (false, exact("XY", "XY", [0], 4)))
+  links = [link('X', 'Y', 4), Link { ..link('X', 'A', 3), is_promised }, link('A', 'Y', 3)]
+  expect ask(links, "XY") == :joined(expected)
+}
+
+test "of two links between the same nodes, the promised one is used" {
+  (other, wanted) = (link('X', 'Y', 1), promised('X', 'Y', 3))
+  (links, cost) =
+    each(([other, wanted], 3), ([built(other), wanted], 3), ([built(other), built(wanted)], 0))
+  expect ask(links, "XY") == :joined(exact("XY", "XY", [1], cost))
+}
+
+test "a promised link is used beside a built way, and none of that way is left" {
+  links = [built(link('X', 'P', 9)), built(link('P', 'Y', 9)), promised('X', 'Y', 5)]
+  expect ask(links, "XY") == :joined(exact("XY", "XY", [2], 5))
+}
+
+test "a promised link off to one side is joined, and its ends follow the targets" {
+  links = [link('X', 'Y', 2), link('Y', 'A', 4), promised('B', 'A', 7)]
+  expect ask(links, "XY") == :joined(exact("XYBA", "XYAB", [0, 1, 2], 13))
+}
+
+test "a promised link that can't be reached is a group of its own" {
+  links = [link('X', 'Y', 2), promised('C', 'D', 6)]
+  expect ask(links, "XY") == :separate([exact("XY", "XY", [0], 2), exact("CD", "CD", [1], 6)])
+  expect ask(links, "") == :joined(exact("CD", "CD", [1], 6))
+}
+
+test "a long street keeps its promises with no budget" {
+  homes = List.filled_by(40, at => u8('A' + at))
+  street = List.filled_by(39, at => promised(homes[at], homes[at + 1], 10))
+  links = street + homes.map(home => link(home, '*', 1))
+  :joined(tree) = ask(links, "A", Options { exact_steps: 0, swap_rounds: 0 }) else panic("separate")
+  expect tree.links == List.filled_by(39, at => at) and tree.cost == 390
+}
+
+test "a promised link's cost follows the usual limits" {
+  dear = promised('X', 'Y', max_total_cost)
+  expect ask([dear, built(promised('Y', 'A', -1))], "").trees()[0].cost == max_total_cost
+  expect ask([dear, link('Y', 'A', 1)], "") fails :costs_too_large
+  expect ask([link('X', 'Y', 1), promised('Y', 'A', -1)], "") fails :negative_cost(1)
+}
+
+test "a promised link's bad end is the link's problem, and not a target's" {
+  expect steiner.connect(2, [promised(0, 2, 1)], [0]) fails :link_to_unknown_node(0)
+}
+
+test "a tree that isn't exact is within twice the best, however dear its promise" {
+  // The ring's links cost a little less than two spokes, so the best tree is all spokes.
+  links = List.filled_by(8, at => link(u8('A' + at), '*', 100))
+    + List.filled_by(8, at => link(u8('A' + at), u8('A' + (at + 1) % 8), 199))
+    + [promised('A', 'Z', 1_000_000)]
+  tree = ask(links, "ABCDEFGH", Options { exact_steps: 0 }).trees()[0]
+  expect not tree.is_exact and tree.links.has(16) and 1_000_800 <= tree.cost <= 1_001_600
+}
