@@ -57,7 +57,8 @@ pub data Site<Node> { node: Node, worth: Int }
 // A group's tree, and what became of the group's sites. Those are given as positions in the
 // caller's list, in ascending order.
 pub data SiteTree<Node> {
-  // Here `is_exact` says that no tree with these targets has a lower total.
+  // Here `is_exact` says that no tree with these targets and their promised links has a lower
+  // total.
   tree: Tree<Node>,
   // The sites whose nodes are in the tree.
   served: List<Int>,

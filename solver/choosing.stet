@@ -16,6 +16,7 @@ import ../steiner { Choice, Link, Options, Site, SiteTree, Tree }
 import ./groups { Split, number }
 import ./instance { Cost }
 import ./planning { Solved, laid_out, solve_groups }
+import ./promising { promised_edges, sunk_cost }
 import ./solve_sites
 
 // A site whose node isn't one of the graph's is out of reach.
@@ -109,9 +110,13 @@ fn tree_for(
   worth = worth_by_node(group.instance.node_count, split.renumbered, sites, own)
   used = Set.of(bare.links)
   bare_edges = group.instance.edges.filter(edge => used.has(edge.id))
-  chosen = solve_sites.choose(group.instance, worth, bare_edges, options)
+  promised = promised_edges(links, group.instance)
+  chosen = solve_sites.choose(group.instance, worth, bare_edges, options, promised)
   one = with_sites(links, laid_out(links, group, chosen.solution), sites, own)
-  if one.total != chosen.total { panic("the solver's total isn't its tree's") }
+  if one.total != chosen.total + sunk_cost(links, one.tree.links) {
+    panic("the solver's total isn't its tree's")
+  }
+
   proof chosen_total_is_low(links, split, at, sites, own, worth, one)
   proof many_stops_take_many_nodes(links, split, at, sites, own, worth, one)
   one

@@ -16,7 +16,14 @@ import ./swap
 pub data Chosen { solution: Solution, total: Int }
 
 // `bare` is the tree for the targets alone. The result's total is never above that one's.
-pub fn choose(instance: Instance, worth: [Cost], bare: [Edge], options: Options) -> Chosen {
+// Both have the `promised` edges, which have to be free, run between targets and make no loop.
+pub fn choose(
+  instance: Instance,
+  worth: [Cost],
+  bare: [Edge],
+  options: Options,
+  promised: [Edge] = [],
+) -> Chosen {
   claim is_low_total(instance, worth, result.total, result.solution.is_exact)
   claim result.solution.is_exact or has_many_stops(instance.targets, worth)
 
@@ -31,11 +38,12 @@ pub fn choose(instance: Instance, worth: [Cost], bare: [Edge], options: Options)
   all = with_all(lean, stops_of(lean, worth))
   if all.targets.size <= always_exact_targets or exact.fits(all, options.exact_steps) {
     best = exact_sites.best_tree(lean, network, worth)
+    edges = prune(lean, worth, all.with_promised(promised, best.edges))
 
     // The floor is proved, but tracing the tree back isn't.
-    total = total_of(lean, worth, best.edges)
+    total = total_of(lean, worth, edges)
     if total > best.floor { panic("the exact method's total isn't the least") }
-    return Chosen { solution: Solution { edges: best.edges, is_exact: true }, total }
+    return Chosen { solution: Solution { edges, is_exact: true }, total }
   }
 
   prove every places: Places {
@@ -45,7 +53,7 @@ pub fn choose(instance: Instance, worth: [Cost], bare: [Edge], options: Options)
   }
 
   grown = growth.grow(lean, worth)
-  from_moats = improve(lean, network, worth, grown.tree, options.swap_rounds)
+  from_moats = improve(lean, network, worth, grown.tree, promised, options.swap_rounds)
   from_bare = extend(lean, network, worth, copy bare)
   is_bare_better = total_of(lean, worth, from_bare) < total_of(lean, worth, from_moats)
   edges = if is_bare_better { from_bare } else { from_moats }
@@ -57,13 +65,14 @@ pub fn choose(instance: Instance, worth: [Cost], bare: [Edge], options: Options)
   Chosen { solution: Solution { edges, is_exact: false }, total }
 }
 
-// Returns a tree whose total is no higher, in which every branch pays, and which leaves out no node
-// that's worth its path.
+// Returns a tree whose total is no higher, which has the promised edges, in which every branch
+// pays, and which leaves out no node that's worth its path.
 fn improve(
   instance: Instance,
   network: Network,
   worth: [Cost],
   rough: [Edge],
+  promised: [Edge],
   swap_rounds: Int,
 ) -> List<Edge> {
   tree = extend(instance, network, worth, prune(instance, worth, rough))
@@ -71,6 +80,6 @@ fn improve(
   // The served sites count as targets while paths are swapped, so that none is dropped.
   served = nodes_of(instance, tree).filter(node => worth[node] > 0)
   fixed = Instance { ..instance, targets: Set.of(instance.targets + served).keys() }
-  swapped = swap.improve(fixed, network, tree, swap_rounds)
+  swapped = fixed.with_promised(promised, swap.improve(fixed, network, tree, swap_rounds))
   extend(instance, network, worth, prune(instance, worth, swapped))
 }

@@ -1,12 +1,14 @@
 // Worked cases for promised links. Each node is a letter.
 
-import steiner { Link, Options, Plan, Tree, max_node_count, max_total_cost }
+import steiner { Choice, Link, Options, Plan, Site, Tree, max_node_count, max_total_cost }
 
 fn link(from: u8, to: u8, cost: Int) -> Link<Int> { Link { from, to, cost } }
 
 fn promised(from: u8, to: u8, cost: Int) -> Link<Int> { Link { from, to, cost, is_promised: true } }
 
 fn built(link: Link<Int>) -> Link<Int> { Link { ..link, is_built: true } }
+
+fn site(node: u8, worth: Int) -> Site<Int> { Site { node, worth } }
 
 fn nodes(letters: Str) -> List<Int> { letters.bytes.map(letter => Int(letter)) }
 
@@ -15,11 +17,29 @@ const padding: List<Link<Int>> = List.filled(128, link(0, 0, 0))
 
 // Asks in each of three ways: by name, by numbers that are mostly unused, and by numbers that are
 // used as they are.
-fn ask(links: [Link<Int>], targets: Str, options: Options = Options {}) -> Plan<Int> {
+fn choose(
+  links: [Link<Int>],
+  targets: Str,
+  sites: [Site<Int>],
+  options: Options = Options {},
+) -> Choice<Int> {
   match each(0..3) {
+    0 => steiner.choose_named(links, nodes(targets), sites, options)
+    1 => steiner.choose(max_node_count, links, nodes(targets), sites, options)
+    else => steiner.choose(256, links + padding, nodes(targets), sites, options)
+  }
+}
+
+// Asks in the same three ways with no sites, and then with an empty list of them.
+fn ask(links: [Link<Int>], targets: Str, options: Options = Options {}) -> Plan<Int> {
+  match each(0..4) {
     0 => steiner.connect_named(links, nodes(targets), options)
     1 => steiner.connect(max_node_count, links, nodes(targets), options)
-    else => steiner.connect(256, links + padding, nodes(targets), options)
+    2 => steiner.connect(256, links + padding, nodes(targets), options)
+    else => match choose(links, targets, [], options).plan {
+      :joined(one) => :joined(one.tree)
+      :separate(trees) => :separate(trees.map(one => one.tree))
+    }
   }
 }
 
@@ -55,6 +75,41 @@ test "a promised link that can't be reached is a group of its own" {
   links = [link('X', 'Y', 2), promised('C', 'D', 6)]
   expect ask(links, "XY") == :separate([exact("XY", "XY", [0], 2), exact("CD", "CD", [1], 6)])
   expect ask(links, "") == :joined(exact("CD", "CD", [1], 6))
+}
+
+test "a promise makes a home pay" {
+  (is_promised, expected) = each((true, "[0, 1] 12 [0, 1] [2] 16"), (false, "[] 0 [] [0, 1, 2] 7"))
+  links = [
+    Link { ..link('X', 'A', 10), is_promised },
+    link('A', 'B', 2),
+    link('X', 'B', 9),
+    link('X', 'C', 5),
+  ]
+  :joined(one) =
+    choose(links, "X", [site('A', 0), site('B', 3), site('C', 4)]).plan else panic("separate")
+  expect "{one.tree.links} {one.tree.cost} {one.served} {one.left_out} {one.total}" == expected
+  expect one.tree.is_exact
+}
+
+test "a site on a built way stays served when a promised link takes that way's place" {
+  links = [built(link('X', 'P', 9)), built(link('P', 'Y', 9)), promised('X', 'Y', 5)]
+  one = choose(links, "XY", [site('P', 1)]).trees()[0]
+  expect one.tree.links.size == 2 and one.tree.links.has(2) and one.served == [0] and one.total == 5
+}
+
+test "a site that only a promised link's group could reach is in reach" {
+  links = [link('X', 'Y', 2), promised('C', 'D', 6), link('D', 'A', 1)]
+  choice = choose(links, "X", [site('A', 3), site('E', 3)])
+  expect choice.trees().map(one => one.total) == [0, 7] and choice.out_of_reach == [1]
+}
+
+test "a long street with sites keeps its promises, beside built links" {
+  street = List.filled_by(39, at => promised(u8('A' + at), u8('B' + at), 10))
+  links =
+    street.map(one => built(Link { ..one, is_promised: false })) + street + [link('M', '*', 4)]
+  one = choose(links, "A", [site('*', 5)], Options { exact_steps: 0, swap_rounds: each(0, 20) })
+    .trees()[0]
+  expect one.tree.links.sorted() == List.filled_by(40, at => 39 + at) and one.total == 394
 }
 
 test "a long street keeps its promises with no budget" {
