@@ -8,6 +8,7 @@ import ./checks/site_rules
 import ./solver/choosing { choice_for, choice_of }
 import ./solver/naming
 import ./solver/planning
+import ./solver/promising { find_loop }
 import ./solver/solve
 
 // A link that could be used, in either direction. One that's already built is free, whatever its
@@ -101,6 +102,8 @@ pub type Problem =
   | unknown_site(Int)
   | negative_worth(Int)
   | worths_too_large
+  // This link closes a loop of promised links, so no tree could have them all.
+  | promised_loop(Int)
 
 Problem is Shown {
   fn text(self) -> Text {
@@ -113,6 +116,7 @@ Problem is Shown {
       :unknown_site(site) => "site {site} isn't at one of the graph's nodes"
       :negative_worth(site) => "site {site} has a negative worth"
       :worths_too_large => "the costs and worths come to more than {max_total_cost} in all"
+      :promised_loop(link) => "link {link} closes a loop of promised links"
     }
   }
 }
@@ -160,6 +164,7 @@ pub fn connect(
   claim before plan_for(_, _, _, passed) { passed == options }
 
   if find_problem(node_count, links, targets) is some(problem) { fail problem }
+  if find_loop(links) is some(at) { fail :promised_loop(at) }
 
   // Each number would take up memory, used or not. So where there are more than could be in use,
   // they're treated as names.
@@ -183,6 +188,7 @@ pub fn connect_named<Node: Key + Copy + Owned>(
   numbered = naming.number(links, targets)
   node_count = numbered.names.size
   if find_problem(node_count, numbered.links, numbered.targets) is some(problem) { fail problem }
+  if find_loop(links) is some(at) { fail :promised_loop(at) }
   match plan_for(node_count, numbered.links, numbered.targets, options) {
     :joined(tree) => {
       named = naming.with_names(tree, numbered.names)
@@ -226,6 +232,7 @@ pub fn choose(
   claim before choice_for(_, _, _, _, passed) { passed == options }
 
   if find_problem(node_count, links, targets) is some(problem) { fail problem }
+  if find_loop(links) is some(at) { fail :promised_loop(at) }
   if sites.find_where(site => not 0 <= site.node < node_count) is some(at) {
     fail :unknown_site(at)
   }
@@ -262,6 +269,7 @@ pub fn choose_named<Node: Key + Copy + Owned>(
   numbered = naming.number(links, targets)
   node_count = numbered.names.size
   if find_problem(node_count, numbered.links, numbered.targets) is some(problem) { fail problem }
+  if find_loop(links) is some(at) { fail :promised_loop(at) }
   if find_worth_problem(links, sites) is some(problem) { fail problem }
 
   numbered_sites = naming.number_sites(sites, numbered.names)

@@ -190,7 +190,7 @@ pub spec fn has_problem(
     :link_to_unknown_node(at) => links.get(at) is some(link)
       and not (0 <= link.from < node_count and 0 <= link.to < node_count)
     :negative_cost(_) | :costs_too_large => has_cost_problem(links, problem)
-    :unknown_site(_) | :negative_worth(_) | :worths_too_large => false
+    :unknown_site(_) | :negative_worth(_) | :worths_too_large | :promised_loop(_) => false
   }
 }
 

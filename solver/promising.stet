@@ -2,6 +2,8 @@
 // them, so that cost is *sunk*. The solvers see such a link as a free edge between two targets, and
 // its price is added back afterward.
 
+import graph { UnionFind }
+import ../checks/paying { positions_of }
 import ../steiner { Link }
 import ./instance { Edge, Instance }
 
@@ -13,6 +15,21 @@ pub fn promised_ends<Node: Key + Copy + Owned>(links: [Link<Node>]) -> List<Node
   }
 
   ends
+}
+
+// Returns the position of the first link that closes a loop of promised links.
+pub fn find_loop<Node: Key + Copy + Owned>(links: [Link<Node>]) -> Int? {
+  // Even nodes that have numbers get new ones, since each unused number would take up memory.
+  numbers = positions_of(promised_ends(links))
+  var joined = UnionFind.new()
+  for at, link in links {
+    if not link.is_promised { continue }
+    from = numbers.get(link.from) else panic("each end has a number")
+    to = numbers.get(link.to) else panic("each end has a number")
+    if not joined.union(from, to) { return at }
+  }
+
+  none
 }
 
 pub fn promised_edges(links: [Link<Int>], instance: Instance) -> List<Edge> {

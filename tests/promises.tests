@@ -1,6 +1,7 @@
 // Worked cases for promised links. Each node is a letter.
 
-import steiner { Choice, Link, Options, Plan, Site, Tree, max_node_count, max_total_cost }
+import steiner { Choice, Link, Options, Plan, Problem, Site, Tree, max_node_count, max_total_cost }
+import tasks
 
 fn link(from: u8, to: u8, cost: Int) -> Link<Int> { Link { from, to, cost } }
 
@@ -138,4 +139,41 @@ test "a tree that isn't exact is within twice the best, however dear its promise
     + [promised('A', 'Z', 1_000_000)]
   tree = ask(links, "ABCDEFGH", Options { exact_steps: 0 }).trees()[0]
   expect not tree.is_exact and tree.links.has(16) and 1_000_800 <= tree.cost <= 1_001_600
+}
+
+test "promised links that make a loop are refused, at the first that closes one" {
+  (xy, ya, ax) = (promised('X', 'Y', 1), promised('Y', 'A', 1), promised('A', 'X', 1))
+  expect ask([promised('X', 'X', 0)], "X") fails :promised_loop(0)
+  expect ask([xy, built(promised('Y', 'X', 1))], "") fails :promised_loop(1)
+  expect ask([xy, link('A', 'X', 1), ya, ax, xy], "B") fails :promised_loop(3)
+  expect "{Problem.promised_loop(3)}" == "link 3 closes a loop of promised links"
+}
+
+test "a loop is allowed if one of its links isn't promised" {
+  links = [
+    built(link('A', 'X', 1)),
+    promised('X', 'Y', 1),
+    promised('Y', 'A', 1),
+    link('X', 'X', 0),
+  ]
+  expect ask(links, "") == :joined(exact("XYA", "XYA", [1, 2], 2))
+}
+
+test "a loop is reported after the links' other problems, and before the sites'" {
+  ring = promised('X', 'X', 1)
+  expect ask([ring, link('X', 'Y', -1)], "") fails :negative_cost(1)
+  expect choose([ring], "", [Site { node: -1, worth: -1 }]) fails :promised_loop(0)
+}
+
+test "a promised link's ends take no more memory for having large numbers" {
+  far = Link<Int> { from: max_node_count - 1, to: 0, cost: 7, is_promised: true }
+  costs = tasks.isolated(
+    limits: tasks.Limits { memory: 16 << 20 },
+    () => (
+      steiner.connect(max_node_count, [far], []).trees()[0].cost,
+      steiner.choose(max_node_count, [far], [], []).trees()[0].total,
+    ),
+  )
+
+  expect costs == (7, 7)
 }
