@@ -5,7 +5,7 @@ import steiner { Link, Options, Plan, Site }
 import tasks
 import ./puzzles { Puzzle, fault_in, fault_in_swaps, random_puzzle }
 import ./reference
-import ./site_puzzles { fault_in_choice, with_sites }
+import ./site_puzzles { SitePuzzle, fault_in_choice, with_sites }
 
 fn cost_of(links: [Link<Int>]) -> Int {
   links.sum(link => if link.is_built { 0 } else { link.cost })
@@ -30,7 +30,8 @@ fn optimum(chosen: [Link<Int>], open: [Link<Int>], targets: [Int]) -> Int? {
 }
 
 // Expects all that the spec says of a plan's shape, which is cheap at any size.
-fn expect_shape(links: [Link<Int>], targets: [Int], plan: Plan<Int>) {
+fn expect_shape(links: [Link<Int>], own_targets: [Int], plan: Plan<Int>) {
+  targets = reference.with_ends(links, own_targets)
   var groups = List<List<Int>>()
   for target in targets {
     reached = reached_from(target, links)
@@ -46,16 +47,25 @@ fn expect_shape(links: [Link<Int>], targets: [Int], plan: Plan<Int>) {
     expect used.size == tree.nodes.size - 1
     expect tree.targets.all(target => tree.nodes.has(target))
     expect tree.cost == cost_of(used)
+    for at, link in links {
+      if link.is_promised and tree.targets.has(link.from) { expect tree.links.has(at) }
+    }
+
     for node in tree.nodes {
       expect targets.has(node) or used.count(link => link.from == node or link.to == node) >= 2
     }
   }
 }
 
+fn promised_optimum(links: [Link<Int>], targets: [Int]) -> Int? {
+  promised = links.filter(link => link.is_promised and targets.has(link.from))
+  optimum(promised, links.filter(link => not link.is_promised), targets)
+}
+
 fn expect_best(links: [Link<Int>], targets: [Int], plan: Plan<Int>) {
   expect_shape(links, targets, plan)
   for tree in plan.trees().filter(tree => not tree.targets.is_empty()) {
-    best = optimum([], links, tree.targets) else panic("a group can be joined")
+    best = promised_optimum(links, tree.targets) else panic("a group can be joined")
     expect tree.cost == best and tree.is_exact
   }
 }
@@ -181,4 +191,48 @@ test "with no sites, or none that matter, the trees are connect's" (seed: Int) {
 
   expect steiner.choose_named(links, targets, sites, options).trees().map(one => one.tree)
     == steiner.connect_named(links, targets, options).trees()
+}
+
+test "any promises get the best tree that keeps them, unless they make a loop" (seed: Int) {
+  var rng = random.new(seed)
+  odds = each(2, 5)
+  links =
+    random_links(edit rng, 8, 10).map(link => Link { ..link, is_promised: rng.below(odds) == 0 })
+  targets = List.filled_by(rng.below(4), _ => rng.below(8))
+  for at, link in links {
+    earlier = links[..at].filter(other => other.is_promised)
+    if link.is_promised and reached_from(link.from, earlier).has(link.to) {
+      refused = steiner.connect(8, links, targets) catch problem {
+        expect problem == :promised_loop(at)
+        return
+      }
+
+      panic("a loop of promises got {refused}")
+    }
+  }
+
+  expect_best(links, targets, steiner.connect(8, links, targets))
+  expect_best(links, targets, steiner.connect_named(links, targets))
+}
+
+test "the reference's optimum with promises agrees with trying every set of links" (seed: Int) {
+  var rng = random.new(seed)
+  puzzle = SitePuzzle {
+    node_count: 7,
+    links: random_links(edit rng, 7, 9),
+    targets: [0],
+    sites: [],
+  }
+
+  links = puzzle.with_promises(seed, 3).links
+  reached = reached_from(0, links)
+  targets = Set.of(reference.with_ends(links, [0])).keys().filter(node => reached.has(node))
+  expect reference.promised_optimum(7, links, targets) == promised_optimum(links, targets)
+}
+
+// test/promise_sweep.stet does the same for many more graphs.
+test "graphs with promises and sites get what README.md says" (seed: Int) {
+  (size, count, promises) = each((12, 5, 2), (40, 20, 15))
+  puzzle = with_sites(random_puzzle(seed, size, 7), seed, count).with_promises(seed, promises)
+  expect fault_in_choice(puzzle) == none
 }

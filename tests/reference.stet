@@ -16,6 +16,19 @@ pub fn optimum(node_count: Int, links: [Link<Int>], targets: [Int]) -> Int {
   }
 }
 
+// The caller's own targets, and then the ends of the promised links.
+pub fn with_ends(links: [Link<Int>], targets: [Int]) -> List<Int> {
+  targets + links.filter(link => link.is_promised).flat_map(link => [link.from, link.to])
+}
+
+// The same, among the trees that have the promised links whose ends are targets. Those
+// have to be paid for anyway, and are then as good as built.
+pub fn promised_optimum(node_count: Int, links: [Link<Int>], targets: [Int]) -> Int {
+  owed = links.filter(link => link.is_promised and not link.is_built and targets.has(link.from))
+  paid = links.map(link => Link { ..link, is_built: link.is_built or link.is_promised })
+  owed.sum(link => link.cost) + optimum(node_count, paid, targets)
+}
+
 // Dreyfus and Wagner's recurrence. `best[set][node]` joins a set of targets and one more node.
 pub fn by_sets_of_targets(node_count: Int, links: [Link<Int>], targets: [Int]) -> Int {
   distance = all_distances(node_count, links)

@@ -1,6 +1,7 @@
 // Random sites for the graphs of puzzles.stet, and a judge of `choose` that goes by README.md's
 // words. It shares no code with the package.
 
+import graph { UnionFind }
 import random
 import steiner { Choice, Link, Options, Site, SiteTree }
 import ./puzzles { Puzzle }
@@ -33,24 +34,42 @@ pub fn with_sites(puzzle: Puzzle, seed: Int, count: Int) -> SitePuzzle {
   SitePuzzle { node_count: puzzle.node_count, links, targets, sites }
 }
 
+// Promises up to `count` of the links, which make no loop. Some get a twin that's built, so that
+// there's another way that costs no more.
+pub fn SitePuzzle.with_promises(take self, seed: Int, count: Int) -> SitePuzzle {
+  var rng = random.new(seed ^ 2), joined = UnionFind.new()
+  for _ in 0..min(1 + rng.below(count), @links.size) {
+    at = rng.below(@links.size)
+    link = @links[at]
+    if not joined.union(link.from, link.to) { continue }
+    @links[at].is_promised = true
+    if rng.below(4) == 0 { @links.push(Link { ..link, is_built: true }) }
+  }
+
+  rng.shuffle(edit @links)
+  self
+}
+
 // Says what's wrong with an answer, for any of three budgets. The totals are only compared with the
 // least if there are few targets and sites.
 pub fn fault_in_choice(puzzle: SitePuzzle) -> Text? {
   SitePuzzle { node_count, links, targets, sites } = puzzle
+  all_targets = reference.with_ends(links, targets)
   distance = all_distances(node_count, links)
-  is_small = targets.size + sites.size <= 9
+  is_small = all_targets.size + sites.size <= 9
   choices: List<Choice<Int>> = [
     steiner.choose(node_count, links, targets, sites, Options { exact_steps: 10_000_000 }),
     steiner.choose(node_count, links, targets, sites, Options { exact_steps: 0, swap_rounds: 0 }),
     steiner.choose_named(links, targets, sites, Options { exact_steps: 0 }),
   ]
 
-  groups = steiner.connect(node_count, links, targets, Options { exact_steps: 0 })
+  unpromised = links.map(link => Link { ..link, is_promised: false })
+  groups = steiner.connect(node_count, unpromised, all_targets, Options { exact_steps: 0 })
     .trees()
     .map(tree => tree.targets)
   positions = List.filled_by(sites.size, at => at)
   cut_off =
-    positions.filter(at => targets.all(target => distance[target][sites[at].node] == no_way))
+    positions.filter(at => all_targets.all(target => distance[target][sites[at].node] == no_way))
   for choice in choices {
     if choice.trees().map(one => one.tree.targets) != groups { return "the groups are wrong" }
     if (choice.plan is :joined(_)) != (groups.size == 1) {
@@ -93,7 +112,7 @@ fn least_total(puzzle: SitePuzzle, targets: [Int], sites: [Site<Int>]) -> Int {
 
     // There's no need to try paying for a site whose node is joined anyway.
     if lost < least and lost + worth_on(sites, joined) == sites.sum(site => site.worth) {
-      least = min(least, lost + reference.optimum(puzzle.node_count, puzzle.links, joined))
+      least = min(least, lost + reference.promised_optimum(puzzle.node_count, puzzle.links, joined))
     }
   }
 
@@ -111,6 +130,12 @@ fn worth_on(sites: [Site<Int>], nodes: [Int]) -> Int {
 fn fault_in_accounts(puzzle: SitePuzzle, own: [Int], one: SiteTree<Int>) -> Text? {
   SiteTree { tree, served, left_out, total } = one
   if not tree.targets.all(target => tree.nodes.has(target)) { return "a target is missing" }
+  for at, link in puzzle.links {
+    if link.is_promised and tree.targets.has(link.from) and not tree.links.has(at) {
+      return "promised link {at} is missing"
+    }
+  }
+
   if served != own.filter(at => tree.nodes.has(puzzle.sites[at].node)) {
     return "the wrong sites are served"
   }
