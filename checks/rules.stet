@@ -52,6 +52,19 @@ pub spec fn charge<Node: Key>(links: [Link<Node>], at: Int) -> Int {
   if links.get(at) is some(link) and not link.is_built { link.cost } else { 0 }
 }
 
+pub spec fn is_promised<Node: Key>(links: [Link<Node>], at: Int) -> Bool {
+  0 <= at < links.size and links[at].is_promised
+}
+
+// Both ends of each of its promised links are among its targets.
+pub spec fn has_promised_ends<Node: Key>(links: [Link<Node>], tree: Tree<Node>) -> Bool {
+  every at in tree.links {
+    if is_promised(links, at) {
+      tree.targets.has(links[at].from) and tree.targets.has(links[at].to)
+    }
+  }
+}
+
 // The trees' targets are just the ones that were asked for.
 pub spec fn share_out<Node: Key>(trees: [Tree<Node>], targets: [Node]) -> Bool {
   (every target in targets {

@@ -5,6 +5,7 @@ part proofs/choices
 import ../checks/grouping { is_in }
 import ../checks/joining { has_way }
 import ../checks/paying
+import ../checks/promises
 import ../checks/rules { bill, has_all, is_tree }
 import ../checks/shape
 import ../checks/site_rules {
@@ -45,6 +46,10 @@ pub fn choice_for(
     bare.size,
     at => tree_for(links, split, at, sites, shares[at], bare[at], options),
   )
+  if not promises.are_all_laid(links, trees.flat_map(one => one.tree.links)) {
+    panic("the solver broke a promise")
+  }
+
   proof lists_each_once(sites, split.group_of, shares, trees, out_of_reach)
   proof keeps_the_groups(links, targets, bare, without_sites(trees))
   prove every at in 0..trees.size { lists_all_in_reach(links, sites, trees[at]) } by {
@@ -169,6 +174,7 @@ fn with_sites(
   // The solvers aren't proved, so their answer is checked by code that is.
   if not (shape.grows_by_links(links, one.tree)
       and shape.adds_up(links, one.tree)
+      and promises.are_between_targets(links, one.tree)
       and paying.all_branches_pay(links, sites, one)) {
     panic("the solver built a faulty tree")
   }

@@ -3,6 +3,7 @@
 import ../checks/bound
 import ../checks/grouping
 import ../checks/joining
+import ../checks/promises
 import ../checks/rivals
 import ../checks/rules
 import ../checks/shape
@@ -51,6 +52,10 @@ pub fn solve_groups(
 
   // The solvers aren't proved, so their answer is checked by code that is.
   if not trees.all(tree => shape.is_sound(links, tree)) { panic("the solver built a faulty tree") }
+  if not (promises.are_all_laid(links, trees.flat_map(tree => tree.links))
+      and trees.all(tree => promises.are_between_targets(links, tree))) {
+    panic("the solver broke a promise")
+  }
 
   // An exact tree needs no more evidence, and drawing that takes a search of the whole graph.
   if not trees.all(tree => tree.is_exact)
