@@ -129,7 +129,8 @@ pub fn connect(
   targets: [Int],
   options: Options = Options {},
 ) -> Plan<Int> fails Problem {
-  claim succeeds == rules.is_acceptable(node_count, links, targets)
+  claim succeeds
+    == (rules.is_acceptable(node_count, links, targets) and not rules.has_promised_loop(links))
   claim if fails Problem(problem) { rules.has_problem(node_count, links, targets, problem) }
   claim if succeeds {
     every tree in result.trees() {
@@ -179,8 +180,8 @@ pub fn connect_named<Node: Key + Copy + Owned>(
   targets: [Node],
   options: Options = Options {},
 ) -> Plan<Node> fails Problem {
-  claim succeeds == rules.has_usable_costs(links)
-  claim if fails Problem(problem) { rules.has_cost_problem(links, problem) }
+  claim succeeds == (rules.has_usable_costs(links) and not rules.has_promised_loop(links))
+  claim if fails Problem(problem) { rules.has_link_problem(links, problem) }
   claim if succeeds { rules.are_good_trees(links, targets, result.trees()) }
   claim if succeeds and result is :separate(trees) { rules.must_be_separate(links, trees) }
   claim before plan_for(_, _, _, passed) { passed == options }
@@ -217,6 +218,7 @@ pub fn choose(
 ) -> Choice<Int> fails Problem {
   claim succeeds
     == (rules.is_acceptable(node_count, links, targets)
+      and not rules.has_promised_loop(links)
       and site_rules.has_usable_worths(links, sites)
       and every site in sites { 0 <= site.node < node_count })
   claim if fails Problem(problem) {
@@ -254,9 +256,12 @@ pub fn choose_named<Node: Key + Copy + Owned>(
   sites: [Site<Node>],
   options: Options = Options {},
 ) -> Choice<Node> fails Problem {
-  claim succeeds == (rules.has_usable_costs(links) and site_rules.has_usable_worths(links, sites))
+  claim succeeds
+    == (rules.has_usable_costs(links)
+      and not rules.has_promised_loop(links)
+      and site_rules.has_usable_worths(links, sites))
   claim if fails Problem(problem) {
-    rules.has_cost_problem(links, problem) or site_rules.has_worth_problem(links, sites, problem)
+    rules.has_link_problem(links, problem) or site_rules.has_worth_problem(links, sites, problem)
   }
 
   claim if succeeds {

@@ -56,6 +56,11 @@ pub spec fn is_promised<Node: Key>(links: [Link<Node>], at: Int) -> Bool {
   0 <= at < links.size and links[at].is_promised
 }
 
+// The ends of the promised links, in the order in which they count as targets.
+pub spec fn ends_of_promises<Node: Key>(links: [Link<Node>]) -> [Node] {
+  links.flat_map(link => if link.is_promised { [link.from, link.to] } else { [] })
+}
+
 // Both ends of each of its promised links are among its targets.
 pub spec fn has_promised_ends<Node: Key>(links: [Link<Node>], tree: Tree<Node>) -> Bool {
   every at in tree.links {
@@ -190,6 +195,26 @@ pub spec fn has_usable_costs<Node: Key>(links: [Link<Node>]) -> Bool {
     and bill_for_all(links) <= 1_000_000_000_000_000_000
 }
 
+// Whether the promised links among the first `count` lead from one node to the other.
+pub spec fn are_tied<Node: Key>(links: [Link<Node>], count: Int, a: Node, b: Node) -> Bool {
+  if count <= 0 { return a == b }
+  last = count - 1
+  are_tied(links, last, a, b)
+    or (is_promised(links, last)
+      and ((are_tied(links, last, a, links[last].from) and are_tied(links, last, links[last].to, b))
+        or (are_tied(links, last, a, links[last].to)
+          and are_tied(links, last, links[last].from, b))))
+}
+
+// This link is promised, and earlier promised links already lead from one of its ends to the other.
+pub spec fn closes_loop<Node: Key>(links: [Link<Node>], at: Int) -> Bool {
+  is_promised(links, at) and are_tied(links, at, links[at].from, links[at].to)
+}
+
+pub spec fn has_promised_loop<Node: Key>(links: [Link<Node>]) -> Bool {
+  any at in 0..links.size { closes_loop(links, at) }
+}
+
 // The input does have this problem, at the place that it names. It may have others too.
 pub spec fn has_problem(
   node_count: Int,
@@ -202,16 +227,17 @@ pub spec fn has_problem(
     :unknown_target(node) => targets.has(node) and not 0 <= node < node_count
     :link_to_unknown_node(at) => links.get(at) is some(link)
       and not (0 <= link.from < node_count and 0 <= link.to < node_count)
-    :negative_cost(_) | :costs_too_large => has_cost_problem(links, problem)
-    :unknown_site(_) | :negative_worth(_) | :worths_too_large | :promised_loop(_) => false
+    :negative_cost(_) | :costs_too_large | :promised_loop(_) => has_link_problem(links, problem)
+    :unknown_site(_) | :negative_worth(_) | :worths_too_large => false
   }
 }
 
-pub spec fn has_cost_problem<Node: Key>(links: [Link<Node>], problem: Problem) -> Bool {
+pub spec fn has_link_problem<Node: Key>(links: [Link<Node>], problem: Problem) -> Bool {
   match problem {
     :negative_cost(at) => charge(links, at) < 0
     :costs_too_large => links.sum(link => if link.is_built { 0 } else { max(link.cost, 0) })
       > 1_000_000_000_000_000_000
+    :promised_loop(at) => closes_loop(links, at)
     else => false
   }
 }

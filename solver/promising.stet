@@ -4,11 +4,14 @@
 
 import graph { UnionFind }
 import ../checks/paying { positions_of }
+import ../checks/rules { are_tied, closes_loop, ends_of_promises, has_promised_loop }
 import ../steiner { Link }
 import ./instance { Edge, Instance }
 
 // The ends of the promised links, in the order in which they count as targets.
 pub fn promised_ends<Node: Key + Copy + Owned>(links: [Link<Node>]) -> List<Node> {
+  claim result == ends_of_promises(links)
+
   var ends = List<Node>()
   for link in links {
     if link.is_promised { ends.extend([link.from, link.to]) }
@@ -19,10 +22,20 @@ pub fn promised_ends<Node: Key + Copy + Owned>(links: [Link<Node>]) -> List<Node
 
 // Returns the position of the first link that closes a loop of promised links.
 pub fn find_loop<Node: Key + Copy + Owned>(links: [Link<Node>]) -> Int? {
+  claim if result is some(at) { closes_loop(links, at) } else { not has_promised_loop(links) }
+
   // Even nodes that have numbers get new ones, since each unused number would take up memory.
-  numbers = positions_of(promised_ends(links))
+  ends = promised_ends(links)
+  numbers = positions_of(ends)
   var joined = UnionFind.new()
   for at, link in links {
+    invariant every done in 0..at { not closes_loop(links, done) }
+    invariant every a, from in numbers {
+      every b, to in numbers {
+        are_tied(links, at, a, b) == (joined.smallest_in_set(from) == joined.smallest_in_set(to))
+      }
+    }
+
     if not link.is_promised { continue }
     from = numbers.get(link.from) else panic("each end has a number")
     to = numbers.get(link.to) else panic("each end has a number")
