@@ -156,9 +156,14 @@ pub fn connect(
     every tree in result.trees() { tree.is_exact or tree.targets.size > 5 }
   }
 
-  claim if succeeds { rules.share_out(result.trees(), targets) }
+  claim if succeeds { rules.keep_promises(links, result.trees()) }
   claim if succeeds {
-    rules.list_each_once(result.trees()) and rules.keep_order(result.trees(), targets)
+    rules.share_out(result.trees(), rules.all_targets(links, targets))
+  }
+
+  claim if succeeds {
+    rules.list_each_once(result.trees())
+      and rules.keep_order(result.trees(), rules.all_targets(links, targets))
   }
 
   claim if succeeds and result is :separate(trees) { rules.must_be_separate(links, trees) }

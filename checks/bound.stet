@@ -12,7 +12,8 @@ part bound_proof
 
 import ../solver/promising { extra_price, sunk_cost }
 import ../steiner { Link, Tree }
-import ./rules { bill, charge, has_all, is_tree, is_within_twice, runs_between }
+import ./rules { has_all, is_tree, runs_between }
+import ./sunk { extra_bill, extra_charge, has_low_extra }
 
 // A group's first stem has no parent.
 pub data Stem { target: Int, parent: Int?, top: Int }
@@ -25,7 +26,7 @@ pub data Dendrogram { stems: List<Stem>, points: List<Point> }
 
 pub fn are_within_twice(links: [Link<Int>], trees: [Tree<Int>], drawing: Dendrogram) -> Bool {
   claim if result {
-    every tree in trees { is_within_twice(links, tree) }
+    every tree in trees { has_low_extra(links, tree) }
   }
 
   if not links.all(link => fits(drawing, link)) { return false }
@@ -40,7 +41,7 @@ pub fn are_within_twice(links: [Link<Int>], trees: [Tree<Int>], drawing: Dendrog
 
     prove every rival: Tree<Int> {
       if is_tree(links, rival) and has_all(rival, tree.targets) {
-        heights(drawing.stems, first + 1, end) <= 2 * bill(links, rival.links)
+        heights(drawing.stems, first + 1, end) <= 2 * extra_bill(links, rival.links)
       }
     } by {
       travels_up_stems(links, rival, drawing, first, end, drawing.stems.size)

@@ -137,14 +137,14 @@ proof fn one_more_link(
 
 spec fn all_fit(links: [Link<Int>], drawing: Dendrogram) -> Bool {
   every at in 0..links.size {
-    span(drawing, links[at], drawing.stems.size) <= 2 * charge(links, at)
+    span(drawing, links[at], drawing.stems.size) <= 2 * extra_charge(links, at)
   }
 }
 
 proof fn pays_for_travel(links: [Link<Int>], tree: Tree<Int>, drawing: Dendrogram, length: Int) {
   require is_tree(links, tree), all_fit(links, drawing), 0 <= length <= tree.links.size
   claim all_travel(links, tree, drawing, drawing.stems.size, length)
-    <= 2 * bill(links, tree.links[..length])
+    <= 2 * extra_bill(links, tree.links[..length])
 
   if length > 0 {
     pays_for_travel(links, tree, drawing, length - 1)

@@ -1,7 +1,8 @@
 // Checks finished trees against the caller's promises.
 
 import ../steiner { Link, Tree }
-import ./rules { has_promised_ends, is_promised }
+import ./rules { has_promised_ends, is_promised, is_tree, keep_promises }
+import ./sunk { lays_each_link_once }
 
 // Whether every promised link is at one of these positions.
 pub fn are_all_laid(links: [Link<Int>], laid: [Int]) -> Bool {
@@ -28,4 +29,16 @@ pub fn are_between_targets(links: [Link<Int>], tree: Tree<Int>) -> Bool {
   tree.links.all(
     at => not links[at].is_promised or (targets.has(links[at].from) and targets.has(links[at].to))
   )
+}
+
+// The two checks together put each promised link in its own group's tree.
+pub proof fn are_kept(links: [Link<Int>], trees: [Tree<Int>], laid: [Int]) {
+  require laid == trees.flat_map(tree => tree.links)
+  require every at in 0..links.size { not is_promised(links, at) or laid.has(at) }
+  require every tree in trees { is_tree(links, tree) and has_promised_ends(links, tree) }
+  claim keep_promises(links, trees)
+
+  prove every tree in trees { tree.links.all_distinct(at => at) } by {
+    lays_each_link_once(links, tree)
+  }
 }

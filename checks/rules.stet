@@ -61,6 +61,23 @@ pub spec fn ends_of_promises<Node: Key>(links: [Link<Node>]) -> [Node] {
   links.flat_map(link => if link.is_promised { [link.from, link.to] } else { [] })
 }
 
+// The caller's own targets, and then those that the promises add.
+pub spec fn all_targets<Node: Key>(links: [Link<Node>], targets: [Node]) -> [Node] {
+  targets + ends_of_promises(links)
+}
+
+// Every promised link is in the tree that has its ends as targets. No link is listed twice, so a
+// tree's bill charges for it once.
+pub spec fn keep_promises<Node: Key>(links: [Link<Node>], trees: [Tree<Node>]) -> Bool {
+  (every tree in trees { tree.links.all_distinct(at => at) }) and every at, link in links {
+    if link.is_promised {
+      any tree in trees {
+        tree.links.has(at) and tree.targets.has(link.from) and tree.targets.has(link.to)
+      }
+    }
+  }
+}
+
 // Both ends of each of its promised links are among its targets.
 pub spec fn has_promised_ends<Node: Key>(links: [Link<Node>], tree: Tree<Node>) -> Bool {
   every at in tree.links {
@@ -126,21 +143,24 @@ pub spec fn has_any<Node: Key>(tree: Tree<Node>, nodes: [Node]) -> Bool {
   any node in nodes { tree.nodes.has(node) }
 }
 
-// It costs at most twice as much as any tree in the graph that has its targets.
-pub spec fn is_within_twice<Node: Key>(links: [Link<Node>], tree: Tree<Node>) -> Bool {
-  every rival: Tree<Node> {
-    if is_tree(links, rival) and has_all(rival, tree.targets) {
-      tree.cost <= 2 * bill(links, rival.links)
-    }
+// A tree in the graph that has these targets, and every promised link that starts at one of them.
+pub spec fn is_rival<Node: Key>(links: [Link<Node>], rival: Tree<Node>, targets: [Node]) -> Bool {
+  is_tree(links, rival) and has_all(rival, targets) and every at, link in links {
+    if link.is_promised and targets.has(link.from) { rival.links.has(at) }
   }
 }
 
-// No tree in the graph that has its targets costs less.
+// It costs at most twice as much as any tree that has its targets and their promised links.
+pub spec fn is_within_twice<Node: Key>(links: [Link<Node>], tree: Tree<Node>) -> Bool {
+  every rival: Tree<Node> {
+    if is_rival(links, rival, tree.targets) { tree.cost <= 2 * bill(links, rival.links) }
+  }
+}
+
+// No tree that has its targets and their promised links costs less.
 pub spec fn is_cheapest<Node: Key>(links: [Link<Node>], tree: Tree<Node>) -> Bool {
   every rival: Tree<Node> {
-    if is_tree(links, rival) and has_all(rival, tree.targets) {
-      tree.cost <= bill(links, rival.links)
-    }
+    if is_rival(links, rival, tree.targets) { tree.cost <= bill(links, rival.links) }
   }
 }
 
@@ -162,9 +182,10 @@ pub spec fn are_good_trees<Node: Key>(
   trees: [Tree<Node>],
 ) -> Bool {
   (every tree in trees { is_good_tree(links, tree) })
-    and share_out(trees, targets)
+    and keep_promises(links, trees)
+    and share_out(trees, all_targets(links, targets))
     and list_each_once(trees)
-    and keep_order(trees, targets)
+    and keep_order(trees, all_targets(links, targets))
 }
 
 pub spec fn must_be_separate<Node: Key>(links: [Link<Node>], trees: [Tree<Node>]) -> Bool {

@@ -2,8 +2,9 @@
 
 import graph { UnionFind }
 import ../checks/grouping { are_parts, is_in, is_share }
-import ../checks/rules { charge, first_at }
+import ../checks/rules { first_at }
 import ../checks/joining { can_join, has_way, join_images }
+import ../checks/sunk { extra_charge }
 import ../steiner { Link }
 import ./instance { Edge, Instance }
 
@@ -29,14 +30,14 @@ pub data Split { groups: List<Group>, group_of: List<Int?>, renumbered: List<Int
 // The group at this position is a copy of one part of the caller's graph, which no link leaves.
 pub spec fn Split.mirrors(self, links: [Link<Int>], at: Int) -> Bool {
   @has_numbered(at) and every id, link in links {
-    charge(links, id) >= 0
+    extra_charge(links, id) >= 0
       and is_in(@group_of, link.from, at) == is_in(@group_of, link.to, at)
       and (not is_in(@group_of, link.from, at)
         or has_way(
           @groups[at].instance.edges,
           number(@renumbered, link.from),
           number(@renumbered, link.to),
-          charge(links, id),
+          extra_charge(links, id),
         ))
   }
 }

@@ -7,6 +7,7 @@ import ../checks/promises
 import ../checks/rivals
 import ../checks/rules
 import ../checks/shape
+import ../checks/sunk
 import ../steiner { Link, Options, Tree }
 import ./dendrogram
 import ./groups { Group, Split }
@@ -45,14 +46,15 @@ pub fn solve_groups(
   trees = split.groups.map(group => tree_for(links, group, options))
   proof grouping.keeps_the_rules(links, edges, all_targets, split.group_of, trees)
   prove every at in 0..trees.size {
-    if trees[at].is_exact { rules.is_cheapest(links, trees[at]) }
+    if trees[at].is_exact { sunk.has_least_extra(links, trees[at]) }
   } by {
     rivals.beats_every_tree(links, edges, trees[at])
   }
 
   // The solvers aren't proved, so their answer is checked by code that is.
   if not trees.all(tree => shape.is_sound(links, tree)) { panic("the solver built a faulty tree") }
-  if not (promises.are_all_laid(links, trees.flat_map(tree => tree.links))
+  laid = trees.flat_map(tree => tree.links)
+  if not (promises.are_all_laid(links, laid)
       and trees.all(tree => promises.are_between_targets(links, tree))) {
     panic("the solver broke a promise")
   }
@@ -61,6 +63,13 @@ pub fn solve_groups(
   if not trees.all(tree => tree.is_exact)
       and not bound.are_within_twice(links, trees, dendrogram.draw(node_count, split.groups)) {
     panic("the solver's tree may cost more than twice the optimum")
+  }
+
+  proof promises.are_kept(links, trees, laid)
+  prove every tree in trees {
+    rules.is_within_twice(links, tree) and (not tree.is_exact or rules.is_cheapest(links, tree))
+  } by {
+    sunk.stays_low(links, tree)
   }
 
   Solved { split, trees }
@@ -73,7 +82,9 @@ pub fn empty_tree() -> Tree<Int> {
 fn tree_for(links: [Link<Int>], group: Group, options: Options) -> Tree<Int> {
   claim result.targets == group.targets() and rules.begins_at_first_target(result)
   claim result.is_exact or result.targets.size > 5
-  claim if result.is_exact { joining.is_least(group.instance, result.cost) }
+  claim if result.is_exact {
+    joining.is_least(group.instance, sunk.extra_cost(links, result))
+  }
 
   promised = promised_edges(links, group.instance)
   laid_out(links, group, solve.solve(group.instance, options, promised))

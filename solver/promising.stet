@@ -5,6 +5,7 @@
 import graph { UnionFind }
 import ../checks/paying { positions_of }
 import ../checks/rules { are_tied, closes_loop, ends_of_promises, has_promised_loop }
+import ../checks/sunk { sunk_bill }
 import ../steiner { Link }
 import ./instance { Edge, Instance }
 
@@ -56,5 +57,7 @@ pub fn extra_price(link: Link<Int>) -> Int {
 
 // What there is to pay for the promised links among those at these positions.
 pub fn sunk_cost(links: [Link<Int>], used: [Int]) -> Int {
+  claim result == sunk_bill(links, used)
+
   used.sum(at => if links[at].is_promised { links[at].price() } else { 0 })
 }

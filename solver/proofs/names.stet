@@ -24,6 +24,7 @@ spec fn are_numbered_links<Node: Key>(
       and is_called(names, numbered[at].to, links[at].to)
       and numbered[at].cost == links[at].cost
       and numbered[at].is_built == links[at].is_built
+      and numbered[at].is_promised == links[at].is_promised
   }
 }
 
@@ -87,6 +88,46 @@ proof fn numbers_a_rival<Node: Key>(
   }
 }
 
+proof fn stays_a_rival<Node: Key>(
+  links: [Link<Node>],
+  targets: [Node],
+  numbered: Numbered<Node>,
+  tree: Tree<Int>,
+  named: Tree<Node>,
+  rival: Tree<Node>,
+) {
+  require stands_for(numbered, links, targets), is_renamed(numbered.names, tree, named)
+  require is_rival(links, rival, named.targets)
+
+  spec image = with_numbers(numbered.names, rival)
+  claim is_rival(numbered.links, image, tree.targets)
+    and bill(numbered.links, image.links) == bill(links, rival.links)
+
+  numbers_a_rival(links, targets, numbered, rival)
+  has_the_same(numbered.names, tree.targets, named.targets)
+}
+
+proof fn names_the_ends<Node: Key>(names: [Node], numbered: [Link<Int>], links: [Link<Node>]) {
+  require are_numbered_links(names, numbered, links)
+  claim are_named(names, ends_of_promises(numbered), ends_of_promises(links))
+
+  if links.size > 0 {
+    names_the_ends(names, numbered[..links.size - 1], links[..links.size - 1])
+  }
+}
+
+proof fn promises_stay_kept<Node: Key>(
+  links: [Link<Node>],
+  targets: [Node],
+  numbered: Numbered<Node>,
+  trees: [Tree<Int>],
+  named: [Tree<Node>],
+) {
+  require stands_for(numbered, links, targets), are_renamed(numbered.names, trees, named)
+  require keep_promises(numbered.links, trees)
+  claim keep_promises(links, named)
+}
+
 proof fn has_the_same<Node: Key>(names: [Node], nodes: [Int], named: [Node]) {
   require names.all_distinct(name => name), are_named(names, nodes, named)
   claim every node, name in names {
@@ -124,12 +165,12 @@ proof fn stays_good<Node: Key>(
 
   keeps_its_shape(links, targets, numbered, tree, named)
   prove every rival: Tree<Node> {
-    if is_tree(links, rival) and has_all(rival, named.targets) {
+    if is_rival(links, rival, named.targets) {
       named.cost <= 2 * bill(links, rival.links)
         and (not named.is_exact or named.cost <= bill(links, rival.links))
     }
   } by {
-    numbers_a_rival(links, targets, numbered, rival)
+    stays_a_rival(links, targets, numbered, tree, named, rival)
   }
 }
 
@@ -148,7 +189,15 @@ pub proof fn keeps_the_rules<Node: Key>(
     stays_good(links, targets, numbered, trees[at], named[at])
   }
 
-  stay_shared_out(numbered.names, numbered.targets, targets, trees, named)
+  promises_stay_kept(links, targets, numbered, trees, named)
+  names_the_ends(numbered.names, numbered.links, links)
+  stay_shared_out(
+    numbered.names,
+    all_targets(numbered.links, numbered.targets),
+    all_targets(links, targets),
+    trees,
+    named,
+  )
 }
 
 proof fn stay_shared_out<Node: Key>(
@@ -161,6 +210,7 @@ proof fn stay_shared_out<Node: Key>(
   require names.all_distinct(name => name),
     are_named(names, nodes, targets),
     are_renamed(names, trees, named)
+  require names.size <= 1 << 48
   require share_out(trees, nodes), list_each_once(trees), keep_order(trees, nodes)
   claim share_out(named, targets)
   claim list_each_once(named)
