@@ -33,7 +33,7 @@ pub fn are_between_targets(links: [Link<Int>], tree: Tree<Int>) -> Bool {
 
 // The two checks together put each promised link in its own group's tree.
 pub proof fn are_kept(links: [Link<Int>], trees: [Tree<Int>], laid: [Int]) {
-  require laid == trees.flat_map(tree => tree.links)
+  require every at in laid { trees.any(tree => tree.links.has(at)) }
   require every at in 0..links.size { not is_promised(links, at) or laid.has(at) }
   require every tree in trees { is_tree(links, tree) and has_promised_ends(links, tree) }
   claim keep_promises(links, trees)

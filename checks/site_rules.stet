@@ -1,7 +1,7 @@
 // The words that the claims about sites are written in. None of this is compiled.
 
 import ../steiner { Choice, Link, Problem, Site, SiteTree, Tree }
-import ./rules { bill, charge, first_at, has_all, is_tree }
+import ./rules { bill, charge, first_at, has_all, is_rival, is_tree }
 
 pub spec fn worth_of<Node: Key>(sites: [Site<Node>], at: Int) -> Int {
   if 0 <= at < sites.size { sites[at].worth } else { 0 }
@@ -139,8 +139,8 @@ pub spec fn tells_the_truth<Node: Key>(
     and one.total == one.tree.cost + one.left_out.sum(at => worth_of(sites, at))
 }
 
-// Its total is at most twice that of any tree in the graph that has its targets. If it's exact,
-// it's no more than that of any.
+// Its total is at most twice that of any tree that has its targets and their promised links. If
+// it's exact, it's no more than that of any.
 pub spec fn has_low_total<Node: Key>(
   links: [Link<Node>],
   sites: [Site<Node>],
@@ -148,7 +148,7 @@ pub spec fn has_low_total<Node: Key>(
 ) -> Bool {
   opaque
   every rival: Tree<Node> {
-    if is_tree(links, rival) and has_all(rival, one.tree.targets) {
+    if is_rival(links, rival, one.tree.targets) {
       is_low_beside(one, bill(links, rival.links) + lost(sites, sites_of(one), rival.nodes))
     }
   }
@@ -267,7 +267,8 @@ pub spec fn is_good_choice<Node: Key>(
     is_good_site_tree(links, sites, one) and lists_all_in_reach(links, sites, one)
   })
     and list_each_site_once(sites.size, trees, out_of_reach)
-    and are_grouped(links, targets, without_sites(trees))
+    and rules.keep_promises(links, without_sites(trees))
+    and are_grouped(links, rules.all_targets(links, targets), without_sites(trees))
 }
 
 pub spec fn trees_in<Node: Key>(choice: Choice<Node>) -> [SiteTree<Node>] {

@@ -6,12 +6,13 @@ import ../checks/grouping { is_in }
 import ../checks/joining { has_way }
 import ../checks/paying
 import ../checks/promises
-import ../checks/rules { bill, has_all, is_tree }
+import ../checks/rules { bill, has_all, has_promised_ends, is_rival, is_tree }
 import ../checks/shape
 import ../checks/site_rules {
   are_ascending, are_grouped, has_low_total, hold_all, is_good_choice, is_good_site_tree,
   is_low_beside, is_on, lists_all_in_reach, lost, parent_of, sites_of, without_sites, worth_of,
 }
+import ../checks/sunk { extra_bill, extra_charge, sunk_bill }
 import ../checks/totals { Layout, is_laid, is_low_total, missed }
 import ../steiner { Choice, Link, Options, Site, SiteTree, Tree }
 import ./groups { Split, number }
@@ -46,12 +47,12 @@ pub fn choice_for(
     bare.size,
     at => tree_for(links, split, at, sites, shares[at], bare[at], options),
   )
-  if not promises.are_all_laid(links, trees.flat_map(one => one.tree.links)) {
-    panic("the solver broke a promise")
-  }
+  laid = trees.flat_map(one => one.tree.links)
+  if not promises.are_all_laid(links, laid) { panic("the solver broke a promise") }
 
+  proof promises.are_kept(links, without_sites(trees), laid)
   proof lists_each_once(sites, split.group_of, shares, trees, out_of_reach)
-  proof keeps_the_groups(links, targets, bare, without_sites(trees))
+  proof keeps_the_groups(links, rules.all_targets(links, targets), bare, without_sites(trees))
   prove every at in 0..trees.size { lists_all_in_reach(links, sites, trees[at]) } by {
     reaches_no_others(links, split, at, sites, shares[at], trees[at])
   }
@@ -99,11 +100,13 @@ fn tree_for(
   options: Options,
 ) -> SiteTree<Int> {
   proved require split.mirrors(links, at), bare.targets == split.groups[at].targets()
-  proved require rules.is_good_tree(links, bare)
+  proved require rules.is_good_tree(links, bare),
+    every link in links { link.is_built or link.cost >= 0 }
   proved require bare.targets.size > 0, bare.targets.all_distinct(target => target)
   proved require are_ascending(own, sites.size), every site in sites { site.worth >= 0 }
   claim result.tree.targets == bare.targets and divides_up(result, sites, own)
   claim is_good_site_tree(links, sites, result)
+  claim is_tree(links, result.tree) and has_promised_ends(links, result.tree)
 
   if not has_choice(sites, own, bare.targets) {
     one = with_sites(links, bare, sites, own)
@@ -163,6 +166,7 @@ fn with_sites(
 ) -> SiteTree<Int> {
   proved require rules.begins_at_first_target(tree), are_ascending(own, sites.size)
   claim result.tree == tree and site_rules.is_sound(links, sites, result)
+  claim has_promised_ends(links, tree)
   claim divides_up(result, sites, own)
   claim loses_the_same(result, sites, own)
 

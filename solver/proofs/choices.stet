@@ -58,7 +58,7 @@ spec fn layout_of(links: [Link<Int>], renumbered: [Int], rival: Tree<Int>) -> La
   Layout {
     nodes: rival.nodes.map(node => number(renumbered, node)),
     parents: range_list(0, rival.links.size).map(i => parent_of(links, rival, i + 1)),
-    costs: rival.links.map(at => rules.charge(links, at)),
+    costs: rival.links.map(at => extra_charge(links, at)),
   }
 }
 
@@ -68,7 +68,7 @@ proof fn lays_a_rival(links: [Link<Int>], split: Split, at: Int, rival: Tree<Int
 
   spec layout = layout_of(links, split.renumbered, rival)
   claim is_laid(split.groups[at].instance, layout)
-  claim layout.costs.sum() == bill(links, rival.links) and bill(links, rival.links) >= 0
+  claim layout.costs.sum() == extra_bill(links, rival.links)
 
   stays_in_group(links, split, at, rival, rival.nodes.size)
   prove rival.nodes.has(split.groups[at].targets()[0])
@@ -106,15 +106,23 @@ proof fn chosen_total_is_low(
     one.tree.targets.size > 0
   require sums_up(worth, split.renumbered, sites, own), loses_the_same(one, sites, own)
   require every site in sites { site.worth >= 0 }
-  require is_low_total(split.groups[at].instance, worth, one.total, one.tree.is_exact)
+  require every link in links { link.is_built or link.cost >= 0 }
+  require is_tree(links, one.tree), has_promised_ends(links, one.tree)
+  require is_low_total(
+    split.groups[at].instance,
+    worth,
+    one.total - sunk_bill(links, one.tree.links),
+    one.tree.is_exact,
+  )
   claim has_low_total(links, sites, one)
 
   prove every rival: Tree<Int> {
-    if is_tree(links, rival) and has_all(rival, one.tree.targets) {
+    if is_rival(links, rival, one.tree.targets) {
       is_low_beside(one, bill(links, rival.links) + lost(sites, sites_of(one), rival.nodes))
     }
   } by {
     lays_a_rival(links, split, at, rival)
+    sunk.rival_pays_too(links, one.tree, rival)
     loses_no_more(split.renumbered, sites, own, rival.nodes)
   }
 }

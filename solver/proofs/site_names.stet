@@ -80,14 +80,14 @@ proof fn total_stays_low<Node: Key>(
 
   Inputs { links, targets, sites, numbered, numbered_sites } = inputs
   prove every rival: Tree<Node> {
-    if is_tree(links, rival) and has_all(rival, named.tree.targets) {
+    if is_rival(links, rival, named.tree.targets) {
       site_rules.is_low_beside(
         named,
         bill(links, rival.links) + lost(sites, sites_of(named), rival.nodes),
       )
     }
   } by {
-    numbers_a_rival(links, targets, numbered, rival)
+    stays_a_rival(links, targets, numbered, one.tree, named.tree, rival)
     keeps_its_sites(inputs, rival)
     prove lost(numbered_sites, sites_of(one), with_numbers(numbered.names, rival).nodes)
       <= lost(sites, sites_of(one), rival.nodes)
@@ -140,11 +140,22 @@ proof fn reaches_the_same<Node: Key>(
 
 proof fn stay_grouped<Node: Key>(inputs: Inputs<Node>, trees: [Tree<Int>], named: [Tree<Node>]) {
   require agree(inputs), are_renamed(inputs.numbered.names, trees, named)
-  require are_grouped(inputs.numbered.links, inputs.numbered.targets, trees)
-  claim are_grouped(inputs.links, inputs.targets, named)
+  require are_grouped(
+    inputs.numbered.links,
+    all_targets(inputs.numbered.links, inputs.numbered.targets),
+    trees,
+  )
+  claim are_grouped(inputs.links, all_targets(inputs.links, inputs.targets), named)
 
   Inputs { links, targets, numbered, .. } = inputs
-  stay_shared_out(numbered.names, numbered.targets, targets, trees, named)
+  names_the_ends(numbered.names, numbered.links, links)
+  stay_shared_out(
+    numbered.names,
+    all_targets(numbered.links, numbered.targets),
+    all_targets(links, targets),
+    trees,
+    named,
+  )
   if trees.size != 1 { stay_separate(links, targets, numbered, trees, named) }
 }
 
@@ -173,5 +184,12 @@ pub proof fn keeps_the_site_rules<Node: Key>(
     reaches_the_same(inputs, trees[at], named[at])
   }
 
+  promises_stay_kept(
+    inputs.links,
+    inputs.targets,
+    inputs.numbered,
+    without_sites(trees),
+    without_sites(named),
+  )
   stay_grouped(inputs, without_sites(trees), without_sites(named))
 }
