@@ -2,7 +2,6 @@
 
 import ../steiner { Link, Tree }
 import ./rules { has_promised_ends, is_promised, is_tree, keep_promises }
-import ./sunk { lays_each_link_once }
 
 // Whether every promised link is at one of these positions.
 pub fn are_all_laid(links: [Link<Int>], laid: [Int]) -> Bool {
@@ -37,8 +36,4 @@ pub proof fn are_kept(links: [Link<Int>], trees: [Tree<Int>], laid: [Int]) {
   require every at in 0..links.size { not is_promised(links, at) or laid.has(at) }
   require every tree in trees { is_tree(links, tree) and has_promised_ends(links, tree) }
   claim keep_promises(links, trees)
-
-  prove every tree in trees { tree.links.all_distinct(at => at) } by {
-    lays_each_link_once(links, tree)
-  }
 }

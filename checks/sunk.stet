@@ -46,11 +46,6 @@ pub spec fn has_least_extra(links: [Link<Int>], tree: Tree<Int>) -> Bool {
   }
 }
 
-pub proof fn lays_each_link_once(links: [Link<Int>], tree: Tree<Int>) {
-  require is_tree(links, tree)
-  claim tree.links.all_distinct(at => at)
-}
-
 proof fn sinks_no_less(links: [Link<Int>], few: [Int], many: [Int]) {
   require every link in links { link.is_built or link.cost >= 0 }
   require few.all_distinct(at => at), every at in few { not is_promised(links, at) or many.has(at) }
@@ -58,6 +53,7 @@ proof fn sinks_no_less(links: [Link<Int>], few: [Int], many: [Int]) {
 
   if few.last() is some(last) {
     if many.find(last) is some(found) {
+      // The link leaves both lists, and takes the same charge from each.
       sum_without(many, found, at => sunk_charge(links, at))
       sinks_no_less(links, few[..few.size - 1], many.without(found))
     } else {
@@ -74,7 +70,6 @@ pub proof fn rival_pays_too(links: [Link<Int>], tree: Tree<Int>, rival: Tree<Int
     <= bill(links, rival.links) - extra_bill(links, rival.links)
   claim extra_bill(links, rival.links) >= 0
 
-  lays_each_link_once(links, tree)
   sinks_no_less(links, tree.links, rival.links)
 }
 

@@ -102,9 +102,6 @@ proof fn stays_a_rival<Node: Key>(
   spec image = with_numbers(numbered.names, rival)
   claim is_rival(numbered.links, image, tree.targets)
     and bill(numbered.links, image.links) == bill(links, rival.links)
-
-  numbers_a_rival(links, targets, numbered, rival)
-  has_the_same(numbered.names, tree.targets, named.targets)
 }
 
 proof fn names_the_ends<Node: Key>(names: [Node], numbered: [Link<Int>], links: [Link<Node>]) {
