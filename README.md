@@ -1,5 +1,5 @@
 # steiner
-A Stet package that builds a low-cost tree joining chosen nodes of a graph, through any other nodes that help. This is the Steiner tree problem, which comes up in laying cable and in finding the joins between database tables. The tree is the best possible for a few targets, and never costs more than twice the best for many. It can also choose which [optional sites](#optional-sites) are worth joining.
+A Stet package that builds a low-cost tree joining chosen nodes of a graph, through any other nodes that help. This is the Steiner tree problem, which comes up in laying cable and in finding the joins between database tables. The tree is the best possible for a few targets, and never costs more than twice the best for many. It can also choose which [optional sites](#optional-sites) are worth joining, and you can [promise](#promised-links) that a link will be used.
 
 Add it to your project with `stet add PATH_TO_THIS_FOLDER local/steiner`, and then:
 
@@ -34,7 +34,7 @@ That prints `links [2, 4, 3] cost 6, exact: true`. demo/main.stet lays cable acr
 | `choose_named(links, targets, sites, options)` | The same, for your own names or ids. |
 | `plan.trees()`, `choice.trees()` | The one tree, or each separate group's tree, as a list. |
 
-Links go both ways, and their costs are whole numbers, so give a length in a small enough unit. The calls fail with a `Problem` for a node that's out of range, more than 2^32 nodes, a negative cost, or costs that add up to more than 10^18. A built link's cost is ignored.
+Links go both ways, and their costs are whole numbers, so give a length in a small enough unit. The calls fail with a `Problem` for a node that's out of range, more than 2^32 nodes, a negative cost, costs that add up to more than 10^18, or promised links that make a loop. A built link's cost is ignored.
 
 A `Tree` has its `targets`, its `nodes`, its `links` (as positions in your list), its `cost` and `is_exact`. It grows from its first target: `links[i]` joins `nodes[i + 1]` to an earlier node, so you can lay the links or write the joins in that order.
 
@@ -94,7 +94,37 @@ Each group is first solved for its targets alone. If its sites are all on target
 
 A grid of 90,000 nodes with 10,000 sites takes about a second. One of a million nodes with 100,000 sites takes about 25 seconds and 700 MB.
 
+## Promised links
+Mark a link with `is_promised: true` if it has to be used, even where it isn't the cheapest way. That works in all four calls.
+
+```stet
+import local/steiner { Link }
+
+fn main() {
+  keys: List<Link<Text>> = [
+    Link { from: "orders", to: "addresses", cost: 1 },  // The billing key.
+    Link { from: "orders", to: "addresses", cost: 3, is_promised: true },  // The delivery key.
+    Link { from: "customers", to: "orders", cost: 1 },
+  ]
+
+  for tree in steiner.connect_named(keys, ["customers"]).trees() {
+    Console.print("join {tree.targets.join(", ")} by {tree.links} for {tree.cost}")
+  }
+}
+```
+
+That prints `join customers, orders, addresses by [2, 1] for 4`.
+
+- A promised link is in its group's tree whatever your budgets, and is listed in the order for laying like any other. You pay for it once, unless it's also built.
+- Its ends count as targets, as if you had given them after your own: in the order of your links, with each `from` before its `to`. So they're in the tree's `targets`, they count toward the five nodes that are always exact, and a promised link that can't be joined to your targets is in a group of its own.
+- The rest of the tree is chosen to suit. Wherever this page compares a cost or a total with the best, that means the best of the trees that have the group's targets and promised links.
+- No tree can have a loop, so if your promised links make one, the call fails with `:promised_loop(position)`, which names the first link that closes one. A promised link from a node to itself is a loop, and so are two between the same nodes.
+
+The solvers treat a promised link as a free one between two targets. It's then swapped into their tree, and its cost is added back. A grid of 90,000 nodes with 1,000 promised links takes under half a second, or just over one with 10,000 sites too.
+
 ## What's proved, checked and tested
+In these lists, your targets include the ends of your promised links. A tree that a cost or a total is compared with has to have the group's promised links too.
+
 ### Without sites
 These are for both `connect` and `connect_named`, and are about the calls that return. checks/rules.stet defines their words.
 
@@ -115,7 +145,7 @@ These are for both `connect` and `connect_named`, and are about the calls that r
 - If a tree says that it's exact, no tree joins its targets for less. Simplifying and the exact method work out a cost that no tree of your graph is below, and the tree is checked against that. Their shortest-path searches, and their choice of the links that a best tree has to have, are checked as they go.
 
 **Only tested:**
-- That a valid input gets an answer, and not a panic or an endless loop. The proof of no panics covers just `connect`'s check of its input and its split into groups, and assumes that there's enough memory. The tests try every graph of 4 or 5 nodes with a few costs, over 100,000 random graphs of five shapes, and graphs of a million nodes.
+- That a valid input gets an answer, and not a panic or an endless loop. The proof of no panics covers just `connect`'s check of your nodes and costs, and its split into groups, and assumes that there's enough memory. The tests try every graph of 4 or 5 nodes with a few costs, over 100,000 random graphs of five shapes, and graphs of a million nodes.
 - That more than five targets are solved exactly if that fits `exact_steps`, and that swapping finds the cheaper paths within `swap_rounds`.
 - That a small graph needs little memory, however large its node numbers are. It's proved that the solvers are given no more nodes than your links and targets could mention.
 
@@ -145,6 +175,22 @@ These are for both `choose` and `choose_named`, with the same three types of nam
 - That an empty list of sites gives `connect`'s trees, and that a larger group is exact if that fits `exact_steps`.
 - That a valid input gets an answer, and its time and memory. test/site_sweep.stet judges every rule above on over 75,000 random graphs, and compares 55,000 of them with the least total. test/many_sites.stet times graphs of 90,000 nodes, and slow/many_sites.stet those of a million.
 
+### With promised links
+All of the above holds with promised links. These are for all four calls, with the same three types of name, and are about the calls that return.
+
+**Proved:**
+- If your input has no other problem, it's refused just when its promised links make a loop. The link that's named is promised, and earlier promised links already join its ends.
+- The ends of promised links are listed, grouped and ordered as targets that come after your own, and count toward the five nodes.
+
+**Checked on every call.** The code that puts promised links into a tree isn't proved, and the call panics if its answer fails a check. It's proved that in any answer that gets past those checks:
+- Every promised link is in the tree that has its ends as targets, whatever your budgets.
+- No tree lists a link twice, so its cost has each of its promised links once, unless that link is built.
+- If a tree says that it's exact, no tree that has its targets and their promised links has a lower cost, or with sites a lower total. Otherwise none has less than half.
+
+**Only tested:**
+- That the link that's named is the first to close a loop, and that a loop is reported before a site's problem.
+- That valid promises get an answer, and its time and memory. tests/model.tests compares small graphs with every set of their links, and test/promise_sweep.stet judges over 30,000 random graphs, with sites and without. test/many_promises.stet times graphs of 90,000 nodes.
+
 ## Where the proofs are
 | Rule | Files |
 |-|-|
@@ -157,3 +203,4 @@ These are for both `choose` and `choose_named`, with the same three types of nam
 | A total is at most twice the least | Start with checks/totals.stet. Then checks/moats.stet and checks/moats_proof.stet. |
 | An exact total is the least | solver/proofs/site_table.stet |
 | Sites' lists, groups and names | solver/choosing.stet, and `choices` and `site_names` in solver/proofs/ |
+| Promised links | checks/promises.stet checks that they're kept, checks/sunk.stet carries the bounds over to their cost, and solver/promising.stet finds their loops. |

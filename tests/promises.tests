@@ -177,3 +177,14 @@ test "a promised link's ends take no more memory for having large numbers" {
 
   expect costs == (7, 7)
 }
+
+test "README.md's example of a promise gives what it says" {
+  keys: List<Link<Text>> = [
+    Link { from: "orders", to: "addresses", cost: 1 },
+    Link { from: "orders", to: "addresses", cost: 3, is_promised: true },
+    Link { from: "customers", to: "orders", cost: 1 },
+  ]
+  :joined(tree) = steiner.connect_named(keys, ["customers"]) else panic("not joined")
+  expect tree.targets == ["customers", "orders", "addresses"]
+  expect (tree.links, tree.cost) == ([2, 1], 4)
+}
