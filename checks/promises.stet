@@ -3,6 +3,16 @@
 import ../steiner { Link, Tree }
 import ./rules { has_promised_ends, is_promised, is_tree, keep_promises }
 
+pub fn are_kept(links: [Link<Int>], trees: [Tree<Int>]) -> Bool {
+  proved require every tree in trees { is_tree(links, tree) }
+  claim if result {
+    keep_promises(links, trees) and every tree in trees { has_promised_ends(links, tree) }
+  }
+
+  are_all_laid(links, trees.flat_map(tree => tree.links))
+    and trees.all(tree => are_between_targets(links, tree))
+}
+
 // Whether every promised link is at one of these positions.
 pub fn are_all_laid(links: [Link<Int>], laid: [Int]) -> Bool {
   claim if result {
@@ -31,7 +41,7 @@ pub fn are_between_targets(links: [Link<Int>], tree: Tree<Int>) -> Bool {
 }
 
 // The two checks together put each promised link in its own group's tree.
-pub proof fn are_kept(links: [Link<Int>], trees: [Tree<Int>], laid: [Int]) {
+pub proof fn both_checks_suffice(links: [Link<Int>], trees: [Tree<Int>], laid: [Int]) {
   require every at in laid { trees.any(tree => tree.links.has(at)) }
   require every at in 0..links.size { not is_promised(links, at) or laid.has(at) }
   require every tree in trees { is_tree(links, tree) and has_promised_ends(links, tree) }

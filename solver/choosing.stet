@@ -50,7 +50,7 @@ pub fn choice_for(
   laid = trees.flat_map(one => one.tree.links)
   if not promises.are_all_laid(links, laid) { panic("the solver broke a promise") }
 
-  proof promises.are_kept(links, without_sites(trees), laid)
+  proof promises.both_checks_suffice(links, without_sites(trees), laid)
   proof lists_each_once(sites, split.group_of, shares, trees, out_of_reach)
   proof keeps_the_groups(links, rules.all_targets(links, targets), bare, without_sites(trees))
   prove every at in 0..trees.size { lists_all_in_reach(links, sites, trees[at]) } by {

@@ -41,7 +41,8 @@ pub fn solve_groups(
     id,
   })
 
-  all_targets = targets + promised_ends(links)
+  ends = promised_ends(links)
+  all_targets = targets + ends
   split = groups.split(node_count, edges, all_targets)
   trees = split.groups.map(group => tree_for(links, group, options))
   proof grouping.keeps_the_rules(links, edges, all_targets, split.group_of, trees)
@@ -53,9 +54,7 @@ pub fn solve_groups(
 
   // The solvers aren't proved, so their answer is checked by code that is.
   if not trees.all(tree => shape.is_sound(links, tree)) { panic("the solver built a faulty tree") }
-  laid = trees.flat_map(tree => tree.links)
-  if not (promises.are_all_laid(links, laid)
-      and trees.all(tree => promises.are_between_targets(links, tree))) {
+  if not (ends.is_empty() or promises.are_kept(links, trees)) {
     panic("the solver broke a promise")
   }
 
@@ -65,7 +64,6 @@ pub fn solve_groups(
     panic("the solver's tree may cost more than twice the optimum")
   }
 
-  proof promises.are_kept(links, trees, laid)
   prove every tree in trees {
     rules.is_within_twice(links, tree) and (not tree.is_exact or rules.is_cheapest(links, tree))
   } by {

@@ -25,8 +25,10 @@ pub fn promised_ends<Node: Key + Copy + Owned>(links: [Link<Node>]) -> List<Node
 pub fn find_loop<Node: Key + Copy + Owned>(links: [Link<Node>]) -> Int? {
   claim if result is some(at) { closes_loop(links, at) } else { not has_promised_loop(links) }
 
-  // Even nodes that have numbers get new ones, since each unused number would take up memory.
   ends = promised_ends(links)
+  if ends.is_empty() { return none }
+
+  // Even nodes that have numbers get new ones, since each unused number would take up memory.
   numbers = positions_of(ends)
   var joined = UnionFind.new()
   for at, link in links {
@@ -46,8 +48,9 @@ pub fn find_loop<Node: Key + Copy + Owned>(links: [Link<Node>]) -> Int? {
   none
 }
 
+// They're all free, and testing that first saves looking up most of the links.
 pub fn promised_edges(links: [Link<Int>], instance: Instance) -> List<Edge> {
-  instance.edges.filter(edge => links[edge.id].is_promised)
+  instance.edges.filter(edge => edge.cost == 0 and links[edge.id].is_promised)
 }
 
 // What it costs to use a link, on top of what's sunk.
