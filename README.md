@@ -123,73 +123,50 @@ That prints `join customers, orders, addresses by [2, 1] for 4`.
 The solvers treat a promised link as a free one between two targets. It's then swapped into their tree, and its cost is added back. A grid of 90,000 nodes with 1,000 promised links takes under half a second, or just over one with 10,000 sites too.
 
 ## What's proved, checked and tested
-In these lists, your targets include the ends of your promised links. A tree that a cost or a total is compared with has to have the group's promised links too.
+These lists cover all four calls, with promised links or without. In them, your targets include the ends of your promised links, and a tree is only compared with others that have its group's targets and promised links. checks/rules.stet and checks/site_rules.stet give the rules' exact words.
 
-### Without sites
-These are for both `connect` and `connect_named`, and are about the calls that return. checks/rules.stet defines their words.
+Two gaps apply to every rule:
+- It isn't proved that a call finishes without a panic. The rules are about the answer or the `Problem` that you get when it does.
+- For named nodes, the proofs cover names that are `Text`, `Int` or `(Int, Int)`. Other types run the same code.
 
-**Proved:**
-- A call fails for the bad input that's listed above, and for nothing else. Your input does have the `Problem` that's reported, at the place that it names.
+### Proved
+- A call is refused if its input has one of the problems on this page, and never otherwise. Your input does have the `Problem` that's reported, at the place that it names.
 - Each target is listed once, in one group, however often you gave it. No group has a target that you didn't ask for.
-- Groups, and the targets in each, are in the order that you first gave them.
+- Groups, and the targets in each, are in the order that you first gave them. The ends of promised links come after your own targets.
 - A tree's nodes begin with its first target.
-- Groups are separate only if no tree could join any two of them.
-- A group of up to five targets is always marked exact.
-- `connect_named` loses none of these rules, or the ones below, between names and numbers. That's proved for names that are `Text`, `Int` or `(Int, Int)`. Other types run the same code.
+- Two targets are in different groups only if no links could join them.
+- A tree is always marked exact if its targets, and any sites that it serves or leaves out, are on five nodes or fewer.
 
-**Checked on every call.** The code that builds a tree isn't proved. Its answer is checked, and the call panics if it's wrong. It's proved that in any answer that gets past those checks:
-- Each tree is made of your links, is connected, has no loop, and has all of its group's targets.
-- Each leaf is a target.
-- The cost is the sum of the tree's links, with the built ones free.
-- The cost is at most twice that of any tree that joins the group's targets.
-- If a tree says that it's exact, no tree joins its targets for less. Simplifying and the exact method work out a cost that no tree of your graph is below, and the tree is checked against that. Their shortest-path searches, and their choice of the links that a best tree has to have, are checked as they go.
-
-**Only tested:**
-- That a valid input gets an answer, and not a panic or an endless loop. The proof of no panics covers just `connect`'s check of your nodes and costs, and its split into groups, and assumes that there's enough memory. The tests try every graph of 4 or 5 nodes with a few costs, over 100,000 random graphs of five shapes, and graphs of a million nodes.
-- That more than five targets are solved exactly if that fits `exact_steps`, and that swapping finds the cheaper paths within `swap_rounds`.
-- That a small graph needs little memory, however large its node numbers are. It's proved that the solvers are given no more nodes than your links and targets could mention.
-
-The tests take the optimum from brute force on small graphs, and from two textbook methods in tests/reference.stet on up to about 130 nodes. `stet test --scripts` runs all but the four slowest graphs, which are in slow/large.stet.
-
-### With sites
-These are for both `choose` and `choose_named`, with the same three types of name, and are about the calls that return. checks/site_rules.stet defines their words.
-
-**Proved:**
-- A call fails for the bad input that's listed above, and for nothing else. Your input does have the `Problem` that's reported, at the place that it names.
-- The targets are grouped and ordered by the same rules as without sites, and a tree's nodes begin with its first target. The answer is separate only if no tree could join any two of the groups' targets.
+With sites:
 - Each site is in exactly one list, and each list is in ascending order.
 - A served site's node is in its tree, and a left-out site's isn't.
-- A site that any tree could join to one of a group's targets is in that group's lists. So one that's called out of reach really is.
+- A site that links could join to a group is served or left out by that group. So one that's called out of reach really is.
 - The total is the cost plus the worth of the left-out sites.
-- A group whose targets and listed sites are on five nodes or fewer is always marked exact.
 
-**Checked on every call.** Here too the code that builds a tree isn't proved, and the call panics if its answer fails a check. It's proved that in any answer that gets past those checks:
-- Each tree is made of your links, is connected, has no loop, is in the order for laying, and has all of its group's targets. Its cost is the sum of its links, with the built ones free.
-- Every branch pays, so each leaf is a target or a served site.
-- The total is at most twice that of any tree that has the group's targets. The evidence is the moats that Goemans and Williamson's method draws.
-- If a tree says that it's exact, no tree that has its targets has a lower total.
+### Checked on every call
+The code that builds a tree isn't proved. Its answer is checked, and the call panics if a check fails. It's proved that in any answer that passes:
+- Each tree is made of your links, is connected, has no loop, is in the order for laying, and has all of its group's targets.
+- Every promised link is in its group's tree, whatever your budgets.
+- The cost is the sum of the tree's links, each counted once, with the built ones free.
+- Without sites, each leaf is a target. With sites, every branch pays, so each leaf is a target or a served site.
+- The cost, or with sites the total, is at most twice the least. If the tree is marked exact, it is the least.
 
-**Only tested:**
+### Only tested
+- That a valid input gets an answer, and not a panic or an endless loop. Just two steps are proved not to panic, given enough memory: checking your nodes and costs, and splitting the graph into groups.
+- That a site that no links could reach is called out of reach, and not left out. The rules above for totals and for five nodes count every left-out site, so they rely on this.
 - That no left-out node is worth more than its cheapest path to the tree.
-- That a site that no links could reach is called out of reach, and not left out.
-- That an empty list of sites gives `connect`'s trees, and that a larger group is exact if that fits `exact_steps`.
-- That a valid input gets an answer, and its time and memory. test/site_sweep.stet judges every rule above on over 75,000 random graphs, and compares 55,000 of them with the least total. test/many_sites.stet times graphs of 90,000 nodes, and slow/many_sites.stet those of a million.
+- That a group with more than five targets and sites is solved exactly if that fits `exact_steps`, and that swapping finds the cheaper paths within `swap_rounds`.
+- That an empty list of sites gives `connect`'s trees.
+- That `:promised_loop` names the first link to close a loop, and is reported before a site's problem. It's proved that the named link does close one.
+- Time and memory, including that a small graph needs little memory however large its node numbers are. It's proved that the solvers are given no more nodes than your links and targets could mention.
 
-### With promised links
-All of the above holds with promised links. These are for all four calls, with the same three types of name, and are about the calls that return.
+| Tests | What they try |
+|-|-|
+| Without sites | Every graph of 4 or 5 nodes with a few costs, over 100,000 random graphs of five shapes, and graphs of a million nodes. The optimum comes from brute force on small graphs, and from two textbook methods in tests/reference.stet on up to about 130 nodes. |
+| With sites | test/site_sweep.stet judges over 75,000 random graphs, and compares 55,000 of them with the least total. test/many_sites.stet times graphs of 90,000 nodes. |
+| With promised links | tests/model.tests compares small graphs with every set of their links, and test/promise_sweep.stet judges over 30,000 random graphs, with sites and without. test/many_promises.stet times graphs of 90,000 nodes. |
 
-**Proved:**
-- If your input has no other problem, it's refused just when its promised links make a loop. The link that's named is promised, and earlier promised links already join its ends.
-- The ends of promised links are listed, grouped and ordered as targets that come after your own, and count toward the five nodes.
-
-**Checked on every call.** The code that puts promised links into a tree isn't proved, and the call panics if its answer fails a check. It's proved that in any answer that gets past those checks:
-- Every promised link is in the tree that has its ends as targets, whatever your budgets.
-- No tree lists a link twice, so its cost has each of its promised links once, unless that link is built.
-- If a tree says that it's exact, no tree that has its targets and their promised links has a lower cost, or with sites a lower total. Otherwise none has less than half.
-
-**Only tested:**
-- That the link that's named is the first to close a loop, and that a loop is reported before a site's problem.
-- That valid promises get an answer, and its time and memory. tests/model.tests compares small graphs with every set of their links, and test/promise_sweep.stet judges over 30,000 random graphs, with sites and without. test/many_promises.stet times graphs of 90,000 nodes.
+`stet test --scripts` runs all of those but the four slowest graphs, which are in slow/large.stet. It also leaves out slow/many_sites.stet, which times graphs of a million nodes with sites.
 
 ## Where the proofs are
 | Rule | Files |
