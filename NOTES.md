@@ -15,6 +15,7 @@
 9. Each of my sites is reported once, and truly: served, left out or out of reach.
 10. No left-out node has sites worth more than its cheapest path to the tree.
 11. No answer leaves out a link that I promised, whatever my budgets. It's in its group's tree, and is paid for once, unless it's built.
+12. A group's answer never depends on other groups, or on node numbers that I don't use. It has the same tree in the same order, the same sites served and the same exact mark, whatever else is in a valid call. Only the positions may shift.
 
 In all of these rules, both ends of a promised link count as my targets.
 
@@ -22,13 +23,13 @@ In all of these rules, both ends of a promised link count as my targets.
 - "A few" targets means five. A larger group is solved exactly if that fits a budget that the caller can change.
 - Links have no direction, and one that has to be paid for can't cost less than nothing.
 - Each separate group has a tree of its own, with the same promises as a single tree.
-- The options' budgets are for each group, so one group's tree doesn't depend on the others. A whole call has no limit.
+- The options' budgets are for each group. A whole call has no limit.
 - Among equally cheap trees, neither built links nor fewer links win. Only cost counts.
 - A named target that no link mentions isn't refused. Like any target with no links, it's a group by itself.
 - With no targets and no promised links, the result is one empty tree, which is exact and costs nothing.
 - A target that's given twice counts once. Groups, and the targets in each, are in the order that they were first given. The ends of promised links come after my own targets, in the order of my links, with each `from` before its `to`.
 - Links from a node to itself, and several links between the same two nodes, are allowed, so long as the promised ones make no loop.
 - A built link is only in the tree if it's promised, leads to a target, or is in a branch that pays.
-- The same input always gives the same tree. Which of two equally good trees that is, isn't promised.
+- The same input always gives the same tree, however its nodes are numbered or named. Which of two equally good trees that is, isn't promised, and the order of the group's own links and targets can change it.
 - A group whose sites are all on targets, or worth nothing, gets the tree that it would with no sites.
 - If the links or targets have a problem and so do the sites, the first kind is the one that's reported. A loop of promises is of the first kind, and comes after the others of that kind.

@@ -38,6 +38,8 @@ Links go both ways, and their costs are whole numbers, so give a length in a sma
 
 A `Tree` has its `targets`, its `nodes`, its `links` (as positions in your list), its `cost` and `is_exact`. It grows from its first target: `links[i]` joins `nodes[i + 1]` to an earlier node, so you can lay the links or write the joins in that order.
 
+A group's answer depends only on your options, and on the links, targets and sites that could be joined to it, in the order that you gave them. Other groups and unused node numbers make no difference, except to the positions, and nor does how the nodes are numbered or named.
+
 ## How it solves a group of targets
 1. It simplifies the graph. It drops dead ends and nodes that are too far away to help, merges chains and free links, and takes the links that a best tree has to have.
 2. If five targets or fewer are left, it finds the best tree (Dreyfus and Wagner's method). It does so for more if that fits in `Options.exact_steps`. The default covers about 16 targets among 100 nodes, or 11 among 10,000. That takes about a second, or up to 7 or so on a large, tangled graph. Each further target takes two to three times as much.
@@ -156,6 +158,7 @@ The code that builds a tree isn't proved. Its answer is checked, and the call pa
 - That a site that no links could reach is called out of reach, and not left out. The rules above for totals and for five nodes count every left-out site, so they rely on this.
 - That no left-out node is worth more than its cheapest path to the tree.
 - That a group with more than five targets and sites is solved exactly if that fits `exact_steps`, and that swapping finds the cheaper paths within `swap_rounds`.
+- That a group's answer doesn't depend on the rest of the call, or on its nodes' numbers or names.
 - That an empty list of sites gives `connect`'s trees.
 - That `:promised_loop` names the first link to close a loop, and is reported before a site's problem. It's proved that the named link does close one.
 - Time and memory, including that a small graph needs little memory however large its node numbers are. It's proved that the solvers are given no more nodes than your links and targets could mention.

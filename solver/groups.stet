@@ -1,4 +1,7 @@
 // Splits a graph into the connected parts that have targets, so that each can be solved alone.
+//
+// The solvers break ties by their nodes' numbers. So a group's nodes are numbered by its own edges
+// and targets alone, and never by the numbers that they had in the whole graph.
 
 import graph { UnionFind }
 import ../checks/grouping { are_parts, is_in, is_share }
@@ -71,13 +74,14 @@ pub fn split(node_count: Int, edges: [Edge], targets: [Int]) -> Split {
       and has_edges(result.groups[at], at, edges, result.group_of, result.renumbered)
   }
 
-  (group_of, count) = number_parts(node_count, edges, targets)
+  Parts { roots, next } = find_parts(node_count, edges)
+  (group_of, count) = number_parts(roots, edges, targets)
   var groups = List.filled(count, Group {
     nodes: [],
     instance: Instance { node_count: 0, edges: [], targets: [] },
   })
 
-  renumbered = add_nodes(edit groups, group_of)
+  renumbered = add_nodes(edit groups, group_of, round_the_rings(next, targets))
   add_edges(edit groups, edges, group_of, renumbered)
   add_targets(edit groups, targets, group_of, renumbered)
   prove every at in 0..groups.size { groups[at].loses_nothing(edges) } by {
@@ -87,28 +91,79 @@ pub fn split(node_count: Int, edges: [Edge], targets: [Int]) -> Split {
   Split { groups, group_of, renumbered }
 }
 
-// Returns each node's group, and how many there are.
-fn number_parts(node_count: Int, edges: [Edge], targets: [Int]) -> (List<Int?>, Int) {
+// The nodes of a connected part have the same root, and `next` leads round them in a ring.
+data Parts { roots: List<Size>, next: List<Int> }
+
+// An edge that joins two parts puts its end b's ring after its end a's. That keeps most neighbors
+// close together, however the edges are ordered, and a large graph then takes as little as half the
+// time to solve.
+fn find_parts(node_count: Int, edges: [Edge]) -> Parts {
   proved require every edge in edges { 0 <= edge.a < node_count and 0 <= edge.b < node_count }
-  proved require every target in targets { 0 <= target < node_count }
   proved require 0 <= node_count <= 1 << 32
   claim never panics
-  claim result.1 >= 0 and every own in result.0 {
-    if own is some(at) { 0 <= at < result.1 }
-  }
+  claim result.roots.size == node_count and are_roots(result.roots, edges)
+  claim result.next.size == node_count and every node in result.next { 0 <= node < node_count }
 
-  claim result.0.size == node_count and are_parts(edges, targets, result.0, result.1)
-
-  var joined = UnionFind.new()
+  var joined = UnionFind.new(), next = List.filled_by(node_count, node => node)
+  var last_at_root = copy next
   for at, edge in edges {
     invariant every done in edges[..at] {
       joined.smallest_in_set(done.a) == joined.smallest_in_set(done.b)
     }
 
-    _ = joined.union(edge.a, edge.b)
+    (a, b) = (joined.find(edge.a), joined.find(edge.b))
+    if not joined.union(a, b) { continue }
+    next.swap(last_at_root[a], last_at_root[b])
+    last_at_root[min(a, b)] = last_at_root[b]
   }
 
-  roots = joined.labels(node_count)
+  Parts { roots: joined.labels(node_count), next }
+}
+
+spec fn are_roots(roots: [Size], edges: [Edge]) -> Bool {
+  (every root in roots { root < roots.size }) and every edge in edges {
+    0 <= edge.a < roots.size and 0 <= edge.b < roots.size and roots[edge.a] == roots[edge.b]
+  }
+}
+
+// Lists every node once. A ring that has a target is listed from its first one.
+fn round_the_rings(next: [Int], targets: [Int]) -> List<Int> {
+  proved require every node in next + targets { 0 <= node < next.size }
+  claim never panics
+  claim every node in result { 0 <= node < next.size }
+  claim every node in 0..next.size { result.has(node) }
+
+  var order = List<Int>(), is_listed = List.filled(next.size, false)
+  starts = targets + List.filled_by(next.size, node => node)
+  for at, start in starts {
+    invariant every node in 0..next.size { not is_listed[node] or order.has(node) }
+    invariant every done in starts[..at] { is_listed[done] }
+
+    var node = start
+    while not is_listed[node] {
+      invariant node == start or is_listed[start]
+
+      is_listed[node] = true
+      order.push(node)
+      node = next[node]
+    }
+  }
+
+  prove every node in 0..next.size { starts[targets.size + node] == node }
+  order
+}
+
+// Returns each node's group, and how many there are.
+fn number_parts(roots: [Size], edges: [Edge], targets: [Int]) -> (List<Int?>, Int) {
+  proved require are_roots(roots, edges), every target in targets { 0 <= target < roots.size }
+  claim never panics
+  claim result.1 >= 0 and every own in result.0 {
+    if own is some(at) { 0 <= at < result.1 }
+  }
+
+  claim result.0.size == roots.size and are_parts(edges, targets, result.0, result.1)
+
+  node_count = roots.size
   var group_at_root = List<Int?>.filled(node_count, none), count = 0
   spec var leaders: [Int] = []
   for position, target in targets {
@@ -141,16 +196,20 @@ fn number_parts(node_count: Int, edges: [Edge], targets: [Int]) -> (List<Int?>, 
 }
 
 // Returns each node's number in its own group.
-fn add_nodes(edit groups: [Group], group_of: [Int?]) -> List<Int> {
+fn add_nodes(edit groups: [Group], group_of: [Int?], order: [Int]) -> List<Int> {
+  proved require every node in 0..group_of.size { order.has(node) }
   proved require every group in groups { group.instance.node_count == group.nodes.size }
   claim every group in groups { group.instance.node_count == group.nodes.size }
-  claim result.size == group_of.size and has_nodes(groups, group_of, result, group_of.size)
+  claim result.size == group_of.size and has_nodes(groups, group_of, result)
   claim every at in 0..groups.size {
     groups[at].instance.targets == (old groups)[at].instance.targets
   }
 
   var renumbered = List.filled(group_of.size, 0)
-  for node in 0..group_of.size {
+  for done, node in order {
+    invariant renumbered.size == group_of.size and groups.size == (old groups).size
+    invariant every earlier in order[..done] { has_node(groups, group_of, renumbered, earlier) }
+
     edit group = groups[group_of[node] else continue]
     renumbered[node] = group.nodes.size
     group.nodes.push(node)
@@ -175,7 +234,7 @@ fn add_edges(edit groups: [Group], edges: [Edge], group_of: [Int?], renumbered: 
 }
 
 fn add_targets(edit groups: [Group], targets: [Int], group_of: [Int?], renumbered: [Int]) {
-  proved require has_nodes(groups, group_of, renumbered, group_of.size)
+  proved require has_nodes(groups, group_of, renumbered)
   proved require every group in groups { group.instance.targets.size == 0 }
   claim every at in 0..groups.size {
     groups[at].instance.edges == (old groups)[at].instance.edges
@@ -210,13 +269,15 @@ fn add_targets(edit groups: [Group], targets: [Int], group_of: [Int?], renumbere
 
 pub spec fn number(renumbered: [Int], node: Int) -> Int { renumbered.get(node) else -1 }
 
-// Each of the first `count` nodes can be found from its number in its group.
-spec fn has_nodes(groups: [Group], group_of: [Int?], renumbered: [Int], count: Int) -> Bool {
-  every node in 0..count {
-    every at in 0..groups.size {
-      if is_in(group_of, node, at) {
-        groups[at].nodes.get(number(renumbered, node)) is some(found) and found == node
-      }
+spec fn has_nodes(groups: [Group], group_of: [Int?], renumbered: [Int]) -> Bool {
+  every node in 0..group_of.size { has_node(groups, group_of, renumbered, node) }
+}
+
+// The node can be found from its number in its group.
+spec fn has_node(groups: [Group], group_of: [Int?], renumbered: [Int], node: Int) -> Bool {
+  every at in 0..groups.size {
+    if is_in(group_of, node, at) {
+      groups[at].nodes.get(number(renumbered, node)) is some(found) and found == node
     }
   }
 }
