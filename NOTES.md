@@ -1,7 +1,7 @@
 # Notes
 
 ## Open questions about the spec
-- What if my promised links make a loop? The ticket for promised links doesn't say, and no answer could keep both rule 1 and rule 11. So the call is refused with `:promised_loop`, which names the first link in my list that closes one. That covers a promised link from a node to itself, and two between the same nodes, built or not. Allowing such a loop would mean that an answer is no longer always a tree.
+None.
 
 ## Rules that must always hold
 1. All my targets are in one tree, whatever that costs. It's made of my own links, with no loop in it.
@@ -16,6 +16,7 @@
 10. No left-out node has sites worth more than its cheapest path to the tree.
 11. No answer leaves out a link that I promised, whatever my budgets. It's in its group's tree, and is paid for once, unless it's built.
 12. A group's answer never depends on other groups, or on node numbers that I don't use. It has the same tree in the same order, the same sites served and the same exact mark, whatever else is in a valid call. Only the positions may shift.
+13. Promised links that make a loop are refused, and the first link in my list that closes one is named. That covers a promised link from a node to itself, and two between the same nodes, built or not.
 
 In all of these rules, both ends of a promised link count as my targets.
 

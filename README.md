@@ -94,6 +94,8 @@ Besides `connect`'s problems, these calls fail with `:negative_worth(position)`,
 
 Each group is first solved for its targets alone. If its sites are all on targets or worth nothing, that's its tree, so an empty list of sites gives `connect`'s trees. Otherwise it's solved exactly if that fits `exact_steps`. The default covers about 16 targets and sites among 100 nodes, or 11 among 10,000. The graph isn't simplified for this, so a group that's only exact because it simplifies well may not be once it has a site. A larger group gets Goemans and Williamson's method, and then has its branches pruned, its paths swapped, and any site that's worth its path added. If it does better to add such sites to the targets' own tree, you get that.
 
+With sites, a larger `exact_steps` can give a slightly higher total, if neither answer is exact.
+
 A grid of 90,000 nodes with 10,000 sites takes about a second. One of a million nodes with 100,000 sites takes about 25 seconds and 700 MB.
 
 ## Promised links
