@@ -3,6 +3,7 @@
 import random
 import steiner { Link, Options, Plan, Site }
 import tasks
+import ./forests { random_forest }
 import ./puzzles { Puzzle, fault_in, fault_in_swaps, random_puzzle }
 import ./reference
 import ./site_puzzles { SitePuzzle, fault_in_choice, with_sites }
@@ -235,4 +236,15 @@ test "graphs with promises and sites get what README.md says" (seed: Int) {
   (size, count, promises) = each((12, 5, 2), (40, 20, 15))
   puzzle = with_sites(random_puzzle(seed, size, 7), seed, count).with_promises(seed, promises)
   expect fault_in_choice(puzzle) == none
+}
+
+test "a group with no loop gets the least total, and is marked exact with no budget" (seed: Int) {
+  (size, stops) = each((9, 7), (30, 30))
+  forest = random_forest(seed, 1, size, stops)
+  expect fault_in_choice(forest) is none
+
+  SitePuzzle { node_count, links, targets, sites } = forest
+  options = Options { exact_steps: 0, swap_rounds: 0 }
+  expect steiner.connect(node_count, links, targets, options).trees()[0].is_exact
+  expect steiner.choose(node_count, links, targets, sites, options).trees()[0].tree.is_exact
 }
