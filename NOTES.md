@@ -17,11 +17,13 @@ None.
 11. No answer leaves out a link that I promised, whatever my budgets. It's in its group's tree, and is paid for once, unless it's built.
 12. A group's answer never depends on other groups, or on node numbers that I don't use. It has the same tree in the same order, the same sites served and the same exact mark, whatever else is in a valid call. Only the positions may shift.
 13. Promised links that make a loop are refused, and the first link in my list that closes one is named. That covers a promised link from a node to itself, and two between the same nodes, built or not.
+14. A group whose links make no loop always gets an exact tree, whatever my budgets, in time that's roughly in step with its size.
 
 In all of these rules, both ends of a promised link count as my targets.
 
 ## Other rules that a user would notice
 - "A few" targets means five. A larger group is solved exactly if that fits a budget that the caller can change.
+- With sites, a group is still solved as one with no loop if its only loops are links from a node to itself, or several links between the same two nodes.
 - Links have no direction, and one that has to be paid for can't cost less than nothing.
 - Each separate group has a tree of its own, with the same promises as a single tree.
 - The options' budgets are for each group. A whole call has no limit.

@@ -41,7 +41,7 @@ A `Tree` has its `targets`, its `nodes`, its `links` (as positions in your list)
 A group's answer depends only on your options, and on the links, targets and sites that could be joined to it, in the order that you gave them. Other groups and unused node numbers make no difference, except to the positions, and nor does how the nodes are numbered or named.
 
 ## How it solves a group of targets
-1. It simplifies the graph. It drops dead ends and nodes that are too far away to help, merges chains and free links, and takes the links that a best tree has to have.
+1. It simplifies the graph. It drops dead ends and nodes that are too far away to help, merges chains and free links, and takes the links that a best tree has to have. If the group's links make no loop, that's enough to find the best tree.
 2. If five targets or fewer are left, it finds the best tree (Dreyfus and Wagner's method). It does so for more if that fits in `Options.exact_steps`. The default covers about 16 targets among 100 nodes, or 11 among 10,000. That takes about a second, or up to 7 or so on a large, tangled graph. Each further target takes two to three times as much.
 3. Otherwise it joins nearby targets (Mehlhorn's method), and then swaps paths for cheaper ones, for up to `Options.swap_rounds` rounds. `is_exact` is then false, though the tree may happen to be the best.
 
@@ -86,13 +86,13 @@ A `Choice` has a `plan`, which is `:joined` or `:separate` just as it would be w
 
 Whatever your budgets:
 - Every target is in its group's tree.
-- The total is at most twice the least. It's the least if `tree.is_exact`, and that's always so if the group's targets and sites are on five nodes or fewer.
+- The total is at most twice the least. It's the least if `tree.is_exact`, and that's always so if the group's targets and sites are on five nodes or fewer, or if its links make no loop.
 - Every branch pays. If a link has no target beyond it, the sites beyond it are worth more than it and the links beyond it cost. So a branch that only breaks even is left out.
 - No left-out node has sites that are worth more than its cheapest path to the tree.
 
 Besides `connect`'s problems, these calls fail with `:negative_worth(position)`, with `:unknown_site(position)` for a numbered site that's outside the graph, and with `:worths_too_large` if the worths, even those out of reach, take the costs past 10^18. A named site that no link or target mentions is just out of reach.
 
-Each group is first solved for its targets alone. If its sites are all on targets or worth nothing, that's its tree, so an empty list of sites gives `connect`'s trees. Otherwise it's solved exactly if that fits `exact_steps`. The default covers about 16 targets and sites among 100 nodes, or 11 among 10,000. The graph isn't simplified for this, so a group that's only exact because it simplifies well may not be once it has a site. A larger group gets Goemans and Williamson's method, and then has its branches pruned, its paths swapped, and any site that's worth its path added. If it does better to add such sites to the targets' own tree, you get that.
+Each group is first solved for its targets alone. If its sites are all on targets or worth nothing, that's its tree, so an empty list of sites gives `connect`'s trees. If its links make no loop, the best tree is found by cutting off the branches that don't pay, in time that's roughly in step with its size. Otherwise it's solved exactly if that fits `exact_steps`. The default covers about 16 targets and sites among 100 nodes, or 11 among 10,000. The graph isn't simplified for this, so a group that's only exact because it simplifies well may not be once it has a site. A larger group gets Goemans and Williamson's method, and then has its branches pruned, its paths swapped, and any site that's worth its path added. If it does better to add such sites to the targets' own tree, you get that.
 
 With sites, a larger `exact_steps` can give a slightly higher total, if neither answer is exact.
 
@@ -160,6 +160,7 @@ The code that builds a tree isn't proved. Its answer is checked, and the call pa
 - That a site that no links could reach is called out of reach, and not left out. The rules above for totals and for five nodes count every left-out site, so they rely on this.
 - That no left-out node is worth more than its cheapest path to the tree.
 - That a group with more than five targets and sites is solved exactly if that fits `exact_steps`, and that swapping finds the cheaper paths within `swap_rounds`.
+- That a group whose links make no loop is always marked exact.
 - That a group's answer doesn't depend on the rest of the call, or on its nodes' numbers or names.
 - That an empty list of sites gives `connect`'s trees.
 - That `:promised_loop` names the first link to close a loop, and is reported before a site's problem. It's proved that the named link does close one.
@@ -183,6 +184,6 @@ The code that builds a tree isn't proved. Its answer is checked, and the call pa
 | Names | solver/proofs/names.stet and proved.stet |
 | Every branch pays | checks/paying.stet |
 | A total is at most twice the least | Start with checks/totals.stet. Then checks/moats.stet and checks/moats_proof.stet. |
-| An exact total is the least | solver/proofs/site_table.stet |
+| An exact total is the least | solver/proofs/site_table.stet, or with no loop, solver/loop_free.stet |
 | Sites' lists, groups and names | solver/choosing.stet, and `choices` and `site_names` in solver/proofs/ |
 | Promised links | checks/promises.stet checks that they're kept, checks/sunk.stet carries the bounds over to their cost, and solver/promising.stet finds their loops. |

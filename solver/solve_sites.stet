@@ -8,6 +8,7 @@ import ./exact
 import ./exact_sites { stops_of, with_all }
 import ./growth
 import ./instance { Cost, Edge, Instance }
+import ./loop_free
 import ./paths { Network }
 import ./simplify { keep_cheapest }
 import ./solve { Options, Solution, always_exact_targets }
@@ -34,10 +35,17 @@ pub fn choose(
     if is_laid(instance, rival) { is_laid(lean, rival) }
   }
 
-  network = Network(lean.node_count, lean.edges)
   all = with_all(lean, stops_of(lean, worth))
-  if all.targets.size <= always_exact_targets or exact.fits(all, options.exact_steps) {
-    best = exact_sites.best_tree(lean, network, worth)
+  has_no_loop = loop_free.applies_to(lean)
+  if has_no_loop
+      or all.targets.size <= always_exact_targets
+      or exact.fits(all, options.exact_steps) {
+    best = if has_no_loop {
+      loop_free.best_tree(lean, worth)
+    } else {
+      exact_sites.best_tree(lean, Network(lean.node_count, lean.edges), worth)
+    }
+
     edges = prune(lean, worth, all.with_promised(promised, best.edges))
 
     // The floor is proved, but tracing the tree back isn't.
@@ -52,6 +60,7 @@ pub fn choose(
     pigeonhole(all.targets, node => node, places.nodes)
   }
 
+  network = Network(lean.node_count, lean.edges)
   grown = growth.grow(lean, worth)
   from_moats = improve(lean, network, worth, grown.tree, promised, options.swap_rounds)
   from_bare = extend(lean, network, worth, copy bare)

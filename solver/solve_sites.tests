@@ -10,7 +10,9 @@ test "with no budget, the total is within twice the least, and no worse than ign
   Solution { edges, is_exact } = choose(instance, worth, bare, options).solution
   (total, least) = (total_of(instance, worth, edges), least_total(instance, worth))
   expect joins_targets(instance, edges) and ids(prune(instance, worth, edges)) == ids(edges)
-  expect is_exact == (stops_of(instance, worth).size < 5)
+  pairs = Set.of(instance.edges.map(edge => (min(edge.a, edge.b), max(edge.a, edge.b))))
+  has_no_loop = pairs.count(((a, b)) => a != b) == instance.node_count - 1
+  expect is_exact == (stops_of(instance, worth).size < 5 or has_no_loop)
   expect least <= total <= if is_exact { least } else { 2 * least }
   expect total <= total_of(instance, worth, bare)
 }
