@@ -1,7 +1,7 @@
 // The streets and rows that a user found slow, with the answers that they should get.
 
-import steiner { Link, Site }
-import ../tests/timed { Job, timed_choice }
+import steiner { Link, Options, Site }
+import ../tests/timed { Job, timed, timed_choice }
 
 // Each of 100 streets has 20 nodes, a target on the first, and sites on the next 16.
 fn short_streets(last_worth: Int, is_first_built: Bool) -> Job {
@@ -34,7 +34,44 @@ fn try_short_streets(name: Str, job: Job, served_count: Int, cost: Int, total: I
   }
 }
 
+const homes = 45_000
+
+// The street runs toward a row of homes, and each pays only once the one before is joined.
+fn long_street(extra_links: [Link<Int>]) -> Job {
+  var job = Job { node_count: 2 * homes + 1, targets: [0] }
+  for i in 1..=homes { job.links.push(Link { from: i - 1, to: i, cost: 10 }) }
+  for i in 1..=homes {
+    cost = 100 + 20 * (homes - i)
+    job.links.push(Link { from: i, to: homes + i, cost })
+    job.sites.push(Site { node: homes + i, worth: cost + 15 })
+  }
+
+  job.links.extend(extra_links)
+  job
+}
+
+fn try_long_street(name: Str, job: Job) {
+  no_budget = Options { exact_steps: 0, swap_rounds: 0 }
+  for choice in [
+    timed_choice(name, job, 5s),
+    timed_choice("{name}, no budget", Job { ..job, options: no_budget }, 5s),
+    timed("{name}, named", 5s, () => steiner.choose_named(job.links, job.targets, job.sites)),
+  ] {
+    one = choice.trees()[0]
+    if (one.served.size, one.tree.cost, one.total) != (homes, 20_254_500_000, 20_254_500_000) {
+      panic("the long street has the wrong answer")
+    }
+  }
+}
+
+fn dear_link(from: Int, to: Int) -> Link<Int> { Link { from, to, cost: 1_000_000 } }
+
 fn main() {
   try_short_streets("short streets", short_streets(12, false), 16, 160, 160)
   try_short_streets("short streets that stop early", short_streets(10, true), 15, 140, 150)
+
+  try_long_street("long street", long_street([]))
+  try_long_street("long street with one loop", long_street([dear_link(0, homes)]))
+  fences = List.filled_by(homes - 1, at => dear_link(homes + 1 + at, homes + 2 + at))
+  try_long_street("long street with many loops", long_street(fences))
 }
