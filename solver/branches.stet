@@ -59,18 +59,18 @@ pub fn extend(
 ) -> List<Edge> {
   var distance = List.filled(instance.node_count, unreached), queue = Visits(instance.node_count)
   var toward = List.filled_by(instance.node_count, node => node)
-  var is_joined = flags(instance.node_count, nodes_of(instance, tree)), most_worth = 0
+  var is_joined = flags(instance.node_count, nodes_of(instance, tree))
   for node in 0..instance.node_count {
     if is_joined[node] {
       distance[node] = 0
       queue.push(node, 0)
-    } else {
-      most_worth = max(most_worth, worth[node])
     }
   }
 
-  // This is one search, in which each new path becomes a start. A search for each would take
-  // quadratic time on a street whose homes each pay only once the one before is joined.
+  // This is one search, in which each new path becomes a start. It only goes where an offer would
+  // pay for getting there. Otherwise it would run down the whole of a street after each home, if
+  // those each pay only once the one before is joined.
+  var offer = best_offers(network, worth, is_joined), arcs_tried = 0
   var step_cost = List<Int?>.filled(instance.node_count, none)
   while queue.pop() is some(next) {
     if next.distance > distance[next.node] { continue }
@@ -82,9 +82,16 @@ pub fn extend(
       node = toward[node]
     }
 
+    // The offers of nodes that have since been joined lead nowhere. Replacing them takes a search,
+    // so it waits until this one has done more work than that.
+    if arcs_tried > 4 * instance.edges.size {
+      (offer, arcs_tried) = (best_offers(network, worth, is_joined), 0)
+    }
+
     for arc in network.arcs_from(next.node) {
+      arcs_tried += 1
       through = distance[next.node] + arc.cost
-      if through < min(distance[arc.to], most_worth) {
+      if through < min(distance[arc.to], offer[arc.to]) {
         (distance[arc.to], toward[arc.to]) = (through, next.node)
         step_cost[arc.to] = arc.cost
         queue.push(arc.to, through)
@@ -103,6 +110,21 @@ pub fn extend(
   }
 
   tree
+}
+
+// A node outside the tree offers each other one its worth, less the cost of the path between them.
+// Returns the best offer that each node outside the tree has, or 0.
+fn best_offers(network: Network, worth: [Cost], is_joined: [Bool]) -> List<Int> {
+  var net_cost = List.filled(worth.size, 0), sites = List<Int>()
+  for node, amount in worth {
+    if amount > 0 and not is_joined[node] {
+      net_cost[node] = -amount
+      sites.push(node)
+    }
+  }
+
+  network.spread(edit net_cost, sites, (_, to, _) => not is_joined[to])
+  net_cost.map(cost => -cost)
 }
 
 // The nodes that are waiting for a visit. The nearest goes first, except that one that has had many

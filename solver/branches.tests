@@ -1,3 +1,4 @@
+import random
 import ./samples {
   all_distances, ids, joins_targets, least_total, random_instance, random_worth, sample,
 }
@@ -40,4 +41,22 @@ test "a node that's visited for each new path is still joined when it pays at la
   (last_worth, edge_count) = each((751, 50), (752, 52))
   worth = List<Cost>.filled(51, 1001) + [0, last_worth]
   expect extend(street, Network(53, street.edges), worth, []).size == edge_count
+}
+
+// Homes that pay from far away have the street searched again for each, so its nodes come to wait
+// their turn, and the offers are replaced.
+test "a street that's searched many times has no home left that pays" (seed: Int) {
+  var rng = random.new(seed), ends = List<(Int, Int, Int)>(), worth = List<Cost>.filled(61, 0)
+  for node in 1..=30 {
+    ends.extend([(node - 1, node, rng.below(5)), (node, 30 + node, 1000)])
+    worth[30 + node] = 990 + rng.below(80)
+  }
+
+  street = sample(61, ends + [(rng.below(61), rng.below(61), rng.below(50))], [0])
+  tree = extend(street, Network(61, street.edges), worth, [])
+  nodes = Set.of(nodes_of(street, tree)).keys()
+  expect nodes.size == tree.size + 1 and ids(prune(street, worth, tree)) == ids(tree)
+  for node, distance in all_distances(street) {
+    expect nodes.has(node) or nodes.all(served => worth[node] <= distance[served])
+  }
 }
