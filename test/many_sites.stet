@@ -16,6 +16,12 @@ fn run(name: Str, links: [Link<Int>], targets: [Int], sites: [Site<Int>]) {
   if took > 1m { panic("it should have taken seconds") }
 }
 
+// A graph with no loop has a method of its own, so one more link is needed to reach the others.
+fn run_with_loop_too(name: Str, links: [Link<Int>], targets: [Int], sites: [Site<Int>]) {
+  run(name, links, targets, sites)
+  run("{name}, with a loop", links + [Link { from: 1, to: 3, cost: 10_000_000 }], targets, sites)
+}
+
 fn grid(edit rng: random.Rng, width: Int) -> List<Link<Int>> {
   var links = List<Link<Int>>()
   for node in 0..size {
@@ -65,17 +71,19 @@ fn main() {
   fine = streets.map(one => Link { ..one, cost: rng.below(1 << 40) })
   run("grid with large costs", fine, [0], homes(edit rng, 10_000, 1 << 41))
   run_street_past_district(streets)
-  run("line", grid(edit rng, 1), [0], homes(edit rng, size, 120))
+  run_with_loop_too("line", grid(edit rng, 1), [0], homes(edit rng, size, 120))
 
   star = List.filled_by(size, node => link(edit rng, 0, node))
-  run("star", star, [1], homes(edit rng, size, 100))
+  run_with_loop_too("star", star, [1], homes(edit rng, size, 100))
 
   // The hub's cluster runs out of funds, and is set going again by each site in turn.
   spokes = List.filled_by(size, node => Link<Int> { from: 0, to: node, cost: 10 * node })
-  run("star that grows in fits", spokes, [size - 1], List.filled_by(size / 2, node => Site<Int> {
-    node,
-    worth: 10 * node + 1,
-  }))
+  run_with_loop_too(
+    "star that grows in fits",
+    spokes,
+    [size - 1],
+    List.filled_by(size / 2, node => Site<Int> { node, worth: 10 * node + 1 }),
+  )
 
   rings = List.filled_by(size, node => link(edit rng, node, node - node % 10 + (node + 1) % 10))
   run(
