@@ -66,6 +66,36 @@ fn try_long_street(name: Str, job: Job) {
 
 fn dear_link(from: Int, to: Int) -> Link<Int> { Link { from, to, cost: 1_000_000 } }
 
+// Two built rows of `count` nodes, with a link between each pair and a home off each node.
+fn try_built_rows(count: Int, limit: Duration, total: Int) {
+  target = 4 * count
+  var job = Job {
+    node_count: target + 1,
+    links: [Link { from: target, to: 0, cost: 10_000_000 }],
+    targets: [target],
+    sites: [Site { node: 0, worth: 600_000 }],
+  }
+
+  for i in 0..count {
+    if i > 0 {
+      for to in [i, count + i] {
+        job.links.push(Link { from: to - 1, to, cost: 0, is_built: true })
+      }
+    }
+
+    job.links.push(dear_link(i, count + i))
+    job.links.push(Link { from: i, to: 2 * count + i, cost: 1_299_995 + 25 * i })
+    job.sites.push(Site { node: 2 * count + i, worth: 700_000 + 20 * i })
+    job.links.push(Link { from: count + i, to: 3 * count + i, cost: 700_005 + 25 * i })
+    job.sites.push(Site { node: 3 * count + i, worth: 700_010 + 20 * i })
+  }
+
+  one = timed_choice("built rows of {count}", job, limit).trees()[0]
+  if one.tree.nodes != [target] or one.left_out.size != job.sites.size or one.total != total {
+    panic("the built rows have the wrong answer")
+  }
+}
+
 fn main() {
   try_short_streets("short streets", short_streets(12, false), 16, 160, 160)
   try_short_streets("short streets that stop early", short_streets(10, true), 15, 140, 150)
@@ -74,4 +104,7 @@ fn main() {
   try_long_street("long street with one loop", long_street([dear_link(0, homes)]))
   fences = List.filled_by(homes - 1, at => dear_link(homes + 1 + at, homes + 2 + at))
   try_long_street("long street with many loops", long_street(fences))
+
+  try_built_rows(8000, 2s, 12_480_520_000)
+  try_built_rows(32_000, 5s, 65_280_280_000)
 }
