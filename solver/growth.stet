@@ -87,6 +87,8 @@ data Growth {
   // The moats round a node are as wide in all as this plus its cluster's clock.
   head_start: List<Int>,
   shares: List<Int>,
+  // Whether one end of an edge has ever been given all that was left of it.
+  was_one_sided: List<Bool>,
   moats: List<Moat>,
   alarms: Heap<Due> = Heap(),
   now: Int = 0,
@@ -112,6 +114,7 @@ fn Growth.new(instance: Instance, worth: [Cost]) -> Growth {
     cluster_of: List.filled_by(node_count, node => node),
     head_start: List.filled(node_count, 0),
     shares: List.filled_by(2 * edges.size, end => Int(edges[end / 2].cost)),
+    was_one_sided: List.filled(edges.size, false),
     moats: List.filled(node_count, Moat {}),
   }
 
@@ -147,7 +150,12 @@ fn Growth.is_covered(edit self, edge: Edge, end: Int) -> Bool {
   gap = 2 * edge.cost - @reach(near) - @reach(far)
   if gap == 0 { return true }
 
-  far_part = if @clusters[@cluster_of[far]].is_growing() { gap / 2 } else { 0 }
+  // A moat that has stopped usually stays so, and is then best given none of the gap. But two that
+  // took turns would have every edge between them looked at on each turn. So that's only done once
+  // for an edge, and each later look halves its gap.
+  is_one_sided = not @clusters[@cluster_of[far]].is_growing() and not @was_one_sided[end / 2]
+  if is_one_sided { @was_one_sided[end / 2] = true }
+  far_part = if is_one_sided { 0 } else { gap / 2 }
   @set_share(end, near, @reach(near) + gap - far_part)
   @set_share(end ^ 1, far, @reach(far) + far_part)
   @set_alarm(@cluster_of[far])
