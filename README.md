@@ -47,7 +47,7 @@ A group's answer depends only on your options, and on the links, targets and sit
 
 On a grid of a million nodes and two million links, 5 targets take 1 to 3 seconds, and 10,000 take 8 to 23, depending on the machine. Either needs under 500 MB.
 
-Each separate group gets the whole budget, so many small groups can take far longer than one large one. 100 groups, each of 20 targets among 100 nodes, took 28 seconds. With `Options { exact_steps: 0 }` they took 0.02, and cost 0.3% more.
+Each separate group gets the whole budget, so many small groups that have loops can take far longer than one large one. 100 groups, each of 20 targets among 100 nodes, took 28 seconds. With `Options { exact_steps: 0 }` they took 0.02, and cost 0.3% more.
 
 ## Optional sites
 A site is a node and its worth, in the same unit as the costs. `choose` picks the sites and the tree together. It aims for the least *total*, which is the tree's cost plus the worth of the sites that it leaves out.
@@ -97,6 +97,8 @@ Each group is first solved for its targets alone. If its sites are all on target
 With sites, a larger `exact_steps` can give a slightly higher total, if neither answer is exact.
 
 A grid of 90,000 nodes with 10,000 sites takes about a second. One of a million nodes with 100,000 sites takes about 25 seconds and 700 MB.
+
+No shape of graph is known to take time or memory in the square of its size, but that isn't proved. The step with no good bound is adding the sites that are worth their paths, since each new path can send its search over the same ground again. A street of 45,000 homes that each pay only once the one before is joined takes under a second, with loops or without.
 
 ## Promised links
 Mark a link with `is_promised: true` if it has to be used, even where it isn't the cheapest way. That works in all four calls.
@@ -169,8 +171,10 @@ The code that builds a tree isn't proved. Its answer is checked, and the call pa
 | Tests | What they try |
 |-|-|
 | Without sites | Every graph of 4 or 5 nodes with a few costs, over 100,000 random graphs of five shapes, and graphs of a million nodes. The optimum comes from brute force on small graphs, and from two textbook methods in tests/reference.stet on up to about 130 nodes. |
-| With sites | test/site_sweep.stet judges over 75,000 random graphs, and compares 55,000 of them with the least total. test/many_sites.stet times graphs of 90,000 nodes. |
+| With sites | test/site_sweep.stet judges over 75,000 random graphs, and compares 55,000 of them with the least total. test/many_sites.stet times graphs of 90,000 nodes. test/streets.stet, test/chains.stet and test/districts.stet limit the time and memory of shapes that could repeat work, such as homes that pay in turn. |
 | With promised links | tests/model.tests compares small graphs with every set of their links, and test/promise_sweep.stet judges over 30,000 random graphs, with sites and without. test/many_promises.stet times graphs of 90,000 nodes. |
+| With other groups | tests/groups.tests expects a random graph to get the same answer when it's shuffled in among another, and by name. |
+| With no loop | tests/model.tests judges small graphs, and test/no_loops.stet times 40,000 nodes in groups of many sizes. |
 
 `stet test --scripts` runs all of those but the four slowest graphs, which are in slow/large.stet. It also leaves out slow/many_sites.stet, which times graphs of a million nodes with sites.
 

@@ -33,7 +33,7 @@ test "pruning finds the best part of a tree, and extending leaves no node that p
   }
 }
 
-test "a node that's visited for each new path is still joined when it pays at last" {
+test "a node that each new path brings nearer is joined when it pays at last" {
   // Nodes 0 to 50 are a street. Node 51 is nearer to each than to the one before, and leads to 52.
   ends = List.filled_by(50, node => (node, node + 1, 1000))
     + List.filled_by(51, node => (node, 51, 800 - node))
