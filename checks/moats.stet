@@ -83,6 +83,7 @@ fn shared_moat(moats: [Moat], rings: [Ring], from: Int, to: Int) -> Int {
 
   var a = from, b = to
   while a != b {
+    // Each side stays round the node that it started from.
     invariant encloses(moats, a, from) and encloses(moats, b, to)
 
     (next_a, next_b) = (step_toward(moats, rings, a, b), step_toward(moats, rings, b, a))

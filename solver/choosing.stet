@@ -151,6 +151,7 @@ fn worth_by_node(node_count: Int, renumbered: [Int], sites: [Site<Int>], own: [I
       missed(worth, rival.nodes, worth.size)
         == lost_in_group(renumbered, sites, own[..done + 1], rival.nodes)
     } by {
+      // A rival misses the added worth just if it doesn't have this node.
       totals.misses_a_change(before, worth, node, rival.nodes, worth.size)
     }
   }

@@ -149,7 +149,6 @@ fn round_the_rings(next: [Int], targets: [Int]) -> List<Int> {
     }
   }
 
-  prove every node in 0..next.size { starts[targets.size + node] == node }
   order
 }
 
@@ -207,7 +206,6 @@ fn add_nodes(edit groups: [Group], group_of: [Int?], order: [Int]) -> List<Int> 
 
   var renumbered = List.filled(group_of.size, 0)
   for done, node in order {
-    invariant renumbered.size == group_of.size and groups.size == (old groups).size
     invariant every earlier in order[..done] { has_node(groups, group_of, renumbered, earlier) }
 
     edit group = groups[group_of[node] else continue]

@@ -186,6 +186,8 @@ proof fn gather(
     (above, below) = (rival.nodes[parent], rival.nodes[leaf])
     if top == leaf {
       gather(instance, worth, stops, table, rival, rest, parent)
+
+      // The other sets move down to the leaf, for the cost of the edge between them.
       follow_a_way(instance, worth, stops, table, rest.sum(), above, below, cost)
       union_stays_apart(rest, sets[leaf])
       join_at_node(instance, worth, stops, table, rest.sum(), sets[leaf], below)
