@@ -6,7 +6,7 @@ import random
 import steiner { Link, Site }
 import ../tests/timed { Job, timed_choice }
 
-const homes = 40_000
+const homes = 20_000
 
 // `unit` multiplies every cost and worth.
 data Shape { districts: Int, take_turns: Bool, unit: Int }

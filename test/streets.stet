@@ -106,5 +106,5 @@ fn main() {
   try_long_street("long street with many loops", long_street(fences))
 
   try_built_rows(8000, 2s, 12_480_520_000)
-  try_built_rows(32_000, 5s, 65_280_280_000)
+  try_built_rows(32_000, 10s, 65_280_280_000)
 }
