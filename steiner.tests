@@ -44,6 +44,14 @@ test "bad input is refused, with the place that's wrong" {
   expect connect(max_node_count + 1, [], []) fails :too_many_nodes
 }
 
+test "of several problems, a target's is reported first, and then the earliest link's" {
+  links = [link(0, 1, -1), link(0, 5, 1)]
+  expect connect(2, links, [7]) fails :unknown_target(7)
+  expect connect(2, links, [0]) fails :negative_cost(0)
+  expect connect(2, [link(0, 5, -1)], [0]) fails :link_to_unknown_node(0)
+  expect connect(2, [link(0, 1, max_total_cost + 1), link(0, 1, -1)], [0]) fails :costs_too_large
+}
+
 test "costs may add up to the limit, and built links don't count toward it" {
   dear = link(0, 1, max_total_cost - 1)
   built = Link { from: 2, to: 3, cost: Int.max_value(), is_built: true }
@@ -63,6 +71,11 @@ test "nodes may be numbered up to the limit, and the unused numbers take no memo
 test "a problem says what's wrong" {
   expect "{Problem.unknown_target(7)}" == "target 7 isn't one of the graph's nodes"
   expect "{Problem.negative_cost(3)}" == "link 3 has a negative cost"
+  expect "{Problem.too_many_nodes}" == "a graph can have at most 4294967296 nodes"
+  expect "{Problem.link_to_unknown_node(0)}"
+    == "link 0 has an end that isn't one of the graph's nodes"
+  expect "{Problem.costs_too_large}"
+    == "the links that aren't built cost more than 1000000000000000000 in all"
 }
 
 // Targets 0..count lie on a ring, whose links cost a little less than two spokes to the hub.

@@ -1,4 +1,4 @@
-// Worked cases for promised links. Each node is a letter.
+// Worked cases for promised links. Most nodes are letters.
 
 import steiner { Choice, Link, Options, Plan, Problem, Site, Tree, max_node_count, max_total_cost }
 import tasks
@@ -102,6 +102,20 @@ test "a site that only a promised link's group could reach is in reach" {
   links = [link('X', 'Y', 2), promised('C', 'D', 6), link('D', 'A', 1)]
   choice = choose(links, "X", [site('A', 3), site('E', 3)])
   expect choice.trees().map(one => one.total) == [0, 7] and choice.out_of_reach == [1]
+}
+
+test "names can be pairs, and a promise can give the only targets" {
+  links: List<Link<(Int, Int)>> = [
+    Link { from: (0, 0), to: (0, 1), cost: 9, is_promised: true },
+    Link { from: (0, 1), to: (1, 1), cost: 2 },
+    Link { from: (0, 0), to: (1, 0), cost: 1 },
+    Link { from: (1, 0), to: (1, 1), cost: 5, is_built: true },
+  ]
+  sites: List<Site<(Int, Int)>> = [Site { node: (1, 1), worth: 2 }, Site { node: (1, 0), worth: 0 }]
+  :joined(one) = steiner.choose_named(links, [], sites).plan else panic("separate")
+  expect one.tree.is_exact and one.tree.targets == [(0, 0), (0, 1)]
+  expect one.tree.links.sorted() == [0, 2, 3] and one.served == [0, 1]
+  expect (one.tree.cost, one.total) == (10, 10)
 }
 
 test "a long street with sites keeps its promises, beside built links" {

@@ -1,4 +1,4 @@
-// Worked cases for `choose` and `choose_named`. Each node is a letter.
+// Worked cases for `choose` and `choose_named`. Most nodes are letters.
 
 import steiner { Choice, Link, Options, Problem, Site, max_node_count, max_total_cost }
 import tasks
@@ -98,12 +98,53 @@ test "a village pays for its road with no budget, and the farms are left out" {
     == "140 {List.filled_by(40, at => at)} {List.filled_by(40, at => 40 + at)} 180"
 }
 
+const no_budget = Options { exact_steps: 0, swap_rounds: 0 }
+
+// Eight nodes in a row, from `first` on.
+fn street(first: u8) -> List<Link<Int>> {
+  List.filled_by(7, at => link(first + u8(at), first + u8(at) + 1, 10))
+}
+
+// A site on each of a street's nodes but the first. Only the last doesn't pay.
+fn homes_along(first: u8) -> List<Site<Int>> {
+  List.filled_by(7, at => site(first + u8(at) + 1, if at < 6 { 12 } else { 8 }))
+}
+
+test "a doubled link isn't a loop, and nor is one from a node to itself" {
+  links = street(0) + [link(4, 3, 4), link(5, 5, 1)]
+  choice = steiner.choose(8, links, [0], homes_along(0), no_budget)
+  expect accounts(choice) == "54 [0, 1, 2, 3, 4, 5] [6] 62" and is_exact(choice)
+  expect choice.trees()[0].tree.links == [0, 1, 2, 7, 4, 5]
+}
+
+test "each group has its own exact mark" {
+  (options, is_ring_exact) = each((no_budget, false), (Options {}, true))
+  links = street(0) + street(8) + [link(8, 15, 100)]
+  choice = steiner.choose(16, links, [0, 8], homes_along(0) + homes_along(8), options)
+  expect accounts(choice) == "60 [0, 1, 2, 3, 4, 5] [6] 68; 60 [7, 8, 9, 10, 11, 12] [13] 68"
+  expect choice.trees().map(one => one.tree.is_exact) == [true, is_ring_exact]
+}
+
+test "a site on a target that has no links is served" {
+  choice = ask([link('a', 'b', 3)], "ac", [site('c', 5), site('b', 2), site('d', 7)])
+  expect accounts(choice) == "0 [] [1] 2; 0 [0] [] 0" and is_exact(choice)
+  expect choice.plan is :separate(_) and choice.out_of_reach == [2]
+  expect choice.trees().map(one => one.tree.nodes) == [nodes("a"), nodes("c")]
+  expect choice.trees().all(one => one.tree.links.is_empty())
+}
+
 test "a bad site is refused, with its position" {
   expect ask([link('X', 'A', 5)], "X", [site('A', 1), site('A', -1)]) fails :negative_worth(1)
 
   outside = Site<Int> { node: each(2, -1, Int.min_value(), Int.max_value()), worth: 1 }
   expect steiner.choose(2, [link(0, 1, 5)], [0], [outside]) fails :unknown_site(0)
   expect steiner.choose(2, [], [], [site(1, 1), outside]) fails :unknown_site(1)
+}
+
+test "a site outside the graph is reported before an earlier one's worth" {
+  (links, sites) = ([link(0, 1, 1)], [site(1, -1), Site<Int> { node: 1000, worth: 1 }])
+  expect steiner.choose(each(2, 1000), links, [0], sites) fails :unknown_site(1)
+  expect steiner.choose_named(links, [0], sites) fails :negative_worth(0)
 }
 
 test "what connect refuses is refused with sites too" {
@@ -128,6 +169,8 @@ test "a built link leaves more room for worths" {
 test "a site's problem says what's wrong" {
   expect "{Problem.unknown_site(2)}" == "site 2 isn't at one of the graph's nodes"
   expect "{Problem.negative_worth(1)}" == "site 1 has a negative worth"
+  expect "{Problem.worths_too_large}"
+    == "the costs and worths come to more than 1000000000000000000 in all"
 }
 
 test "unused node numbers take no memory" {
