@@ -2,7 +2,8 @@
 // fails a check. So this tries every tiny graph, and many that are too crowded to solve exactly.
 
 import steiner { Link }
-import ../tests/puzzles { Puzzle, fault_in, fault_in_swaps, random_puzzle }
+import ../tests/judge { fault_in, fault_in_swaps }
+import ../tests/puzzles { Puzzle, random_puzzle }
 
 fn report(name: Str, fault: Text?) {
   if fault is some(text) {
@@ -18,7 +19,7 @@ fn try_every_graph(node_count: Int, costs: [Int]) {
   pairs = nodes.flat_map(to => nodes[..to].map(from => (from, to)))
   graph_count = (costs.size + 1).pow(pairs.size)
   for code in 0..graph_count {
-    var puzzle = Puzzle { node_count, links: [], targets: [0] }, digits = code
+    var puzzle = Puzzle { node_count, targets: [0] }, digits = code
     for (from, to) in pairs {
       if costs.get(digits % (costs.size + 1)) is some(cost) {
         puzzle.links.push(Link { from, to, cost })

@@ -4,7 +4,8 @@
 
 import random
 import steiner { Link, Options, Site }
-import ../tests/timed { Job, timed_choice }
+import ../tests/puzzles { Puzzle }
+import ../tests/timed { timed_choice }
 
 const homes = 30_000
 
@@ -29,16 +30,19 @@ data Shape {
 }
 
 // Adds a node, and a link to it.
-fn add_node(edit job: Job, from: Int, cost: Int) -> Int {
-  job.links.push(Link { from, to: job.node_count, cost })
-  job.node_count += 1
-  job.node_count - 1
+fn add_node(edit puzzle: Puzzle, from: Int, cost: Int) -> Int {
+  puzzle.links.push(Link { from, to: puzzle.node_count, cost })
+  puzzle.node_count += 1
+  puzzle.node_count - 1
 }
 
 // The street is nodes 0 to `homes`.
-fn street(edit rng: random.Rng, shape: Shape) -> Job {
-  var job = Job { node_count: 1, targets: [0] }
-  for i in 0..homes { _ = add_node(edit job, i, 12 - rng.below(shape.noise + 1)) }
+fn street(edit rng: random.Rng, shape: Shape) -> Puzzle {
+  var puzzle = Puzzle { node_count: 1, targets: [0] }
+  for i in 0..homes {
+    _ = add_node(edit puzzle, i, 12 - rng.below(shape.noise + 1))
+  }
+
   for i in 1..=homes {
     length = 100
       + 30 * match shape.slope {
@@ -49,42 +53,43 @@ fn street(edit rng: random.Rng, shape: Shape) -> Job {
       }
 
     var node = i
-    for _ in 0..shape.driveway { node = add_node(edit job, node, length / shape.driveway) }
-    job.sites.push(Site { node, worth: length + 12 * shape.lead + 1 })
+    for _ in 0..shape.driveway { node = add_node(edit puzzle, node, length / shape.driveway) }
+    puzzle.sites.push(Site { node, worth: length + 12 * shape.lead + 1 })
   }
 
-  add_loops(edit job, shape.loops)
-  add_riches(edit job, shape.riches)
-  rng.shuffle(edit job.links)
-  job
+  add_loops(edit puzzle, shape.loops)
+  add_riches(edit puzzle, shape.riches)
+  rng.shuffle(edit puzzle.links)
+  puzzle
 }
 
-fn add_loops(edit job: Job, loops: Loops) {
+fn add_loops(edit puzzle: Puzzle, loops: Loops) {
   match loops {
-    :one => job.links.push(Link { from: 0, to: homes, cost: 10_000_000 })
+    :one => puzzle.links.push(Link { from: 0, to: homes, cost: 10_000_000 })
     :fences => for at in 1..homes {
-      job.links.push(Link {
-        from: job.sites[at - 1].node,
-        to: job.sites[at].node,
+      puzzle.links.push(Link {
+        from: puzzle.sites[at - 1].node,
+        to: puzzle.sites[at].node,
         cost: 10_000_000,
       })
     }
     :second_street => {
       var node = 0
       for i in 1..=homes {
-        node = add_node(edit job, node, 13)
-        job.links.push(Link { from: i, to: node, cost: 5 })
+        node = add_node(edit puzzle, node, 13)
+        puzzle.links.push(Link { from: i, to: node, cost: 5 })
       }
     }
   }
 }
 
-fn add_riches(edit job: Job, riches: Riches) {
+fn add_riches(edit puzzle: Puzzle, riches: Riches) {
   match riches {
     :nowhere => {}
-    :at_target => job.sites.push(Site { node: add_node(edit job, 0, 50), worth: 1_000_000_000 })
+    :at_target =>
+      puzzle.sites.push(Site { node: add_node(edit puzzle, 0, 50), worth: 1_000_000_000 })
     :along_street => for i in 1000..homes by 1000 {
-      job.sites.push(Site { node: add_node(edit job, i, 1_000_000), worth: 1_002_000 })
+      puzzle.sites.push(Site { node: add_node(edit puzzle, i, 1_000_000), worth: 1_002_000 })
     }
   }
 }
@@ -103,10 +108,10 @@ fn main() {
           noise: [0, 4, 12][rng.below(3)],
         }
 
-        var job = street(edit rng, shape)
-        if rng.below(2) == 0 { job.options = Options { exact_steps: 0, swap_rounds: 0 } }
-        choice = timed_choice("{shape}", job, 5s)
-        if choice.trees()[0].served.size != job.sites.size { panic("a home was left out") }
+        puzzle = street(edit rng, shape)
+        options = [Options { exact_steps: 0, swap_rounds: 0 }, Options {}][rng.below(2)]
+        choice = timed_choice("{shape}", puzzle, 5s, options)
+        if choice.trees()[0].served.size != puzzle.sites.size { panic("a home was left out") }
       }
     }
   }

@@ -4,7 +4,8 @@
 
 import random
 import steiner { Link, Site }
-import ../tests/timed { Job, timed_choice }
+import ../tests/puzzles { Puzzle }
+import ../tests/timed { timed_choice }
 
 const homes = 20_000
 
@@ -12,15 +13,16 @@ const homes = 20_000
 data Shape { districts: Int, take_turns: Bool, unit: Int }
 
 // Node n is in district `n % districts`, and has a home at `homes + n`. Nothing is worth joining.
-fn town(edit rng: random.Rng, shape: Shape) -> Job {
+fn town(edit rng: random.Rng, shape: Shape) -> Puzzle {
   Shape { districts, take_turns, unit } = shape
   target = 2 * homes
-  var job = Job { node_count: target + 1, targets: [target] }, spent = List.filled(districts, 0)
-  job.links.push(Link { from: target, to: 0, cost: 10_000_000 * unit })
+  var puzzle = Puzzle { node_count: target + 1, targets: [target] }
+  var spent = List.filled(districts, 0)
+  puzzle.links.push(Link { from: target, to: 0, cost: 10_000_000 * unit })
 
   // Each link between districts joins an even one, whose moat covers most of it, to an odd one.
   for district in 0..districts by 2 {
-    job.sites.push(Site { node: district, worth: 600_000 * unit })
+    puzzle.sites.push(Site { node: district, worth: 600_000 * unit })
     spent[district] = 600_000
   }
 
@@ -28,25 +30,25 @@ fn town(edit rng: random.Rng, shape: Shape) -> Job {
   if not take_turns { rng.shuffle(edit order) }
   for at, node in order {
     if node >= districts {
-      job.links.push(Link { from: node - districts, to: node, cost: 0, is_built: true })
+      puzzle.links.push(Link { from: node - districts, to: node, cost: 0, is_built: true })
     }
 
     cost = (1_000_000 + rng.below(1000)) * unit
-    job.links.push(Link { from: node, to: (node + 1 + 2 * rng.below(homes)) % homes, cost })
+    puzzle.links.push(Link { from: node, to: (node + 1 + 2 * rng.below(homes)) % homes, cost })
 
     // The home's moat meets its district's at this time, with a little left over.
     (time, left_over) = (700_000 + 20 * at, 1 + rng.below(9))
-    job.links.push(Link {
+    puzzle.links.push(Link {
       from: node,
       to: homes + node,
       cost: (time + spent[node % districts]) * unit,
     })
 
-    job.sites.push(Site { node: homes + node, worth: (time + left_over) * unit })
+    puzzle.sites.push(Site { node: homes + node, worth: (time + left_over) * unit })
     spent[node % districts] += left_over
   }
 
-  job
+  puzzle
 }
 
 fn main() {

@@ -3,7 +3,7 @@
 
 import steiner
 import ../tests/forests { random_forest }
-import ../tests/site_puzzles { SitePuzzle }
+import ../tests/puzzles { Puzzle }
 import ../tests/timed { timed }
 
 const node_count = 40_000
@@ -11,7 +11,7 @@ const node_count = 40_000
 fn main() {
   for size in [10, 20, 100, 2000, node_count] {
     for stops in [3, 8, 11, 14, 17, size / 2].filter(count => count < size) + [size] {
-      SitePuzzle { links, targets, sites, .. } =
+      Puzzle { links, targets, sites, .. } =
         random_forest(size + stops, node_count / size, size, stops)
       trees = timed("groups of {size} nodes and {stops} stops", 2s, () => {
         steiner.connect(node_count, links, targets).trees()

@@ -1,12 +1,12 @@
 // Judges `choose` on many graphs. A valid graph that got no answer would panic here, so this also
 // tests that its own checks always pass.
 
+import ../tests/judge { fault_in_choice }
 import ../tests/puzzles { random_puzzle }
-import ../tests/site_puzzles { fault_in_choice, with_sites }
 
 fn sweep(count: Int, size: Int, stops: Int) {
   for seed in 0..count {
-    if fault_in_choice(with_sites(random_puzzle(seed, size, stops), seed, stops)) is some(fault) {
+    if fault_in_choice(random_puzzle(seed, size, stops).with_sites(seed, stops)) is some(fault) {
       Log.line("seed {seed} at size {size}, with {stops} targets and sites: {fault}")
       panic("a choice breaks a rule")
     }

@@ -1,27 +1,28 @@
 // The streets and rows that a user found slow, with the answers that they should get.
 
 import steiner { Link, Options, Site }
-import ../tests/timed { Job, timed, timed_choice }
+import ../tests/puzzles { Puzzle }
+import ../tests/timed { timed, timed_choice }
 
 // Each of 100 streets has 20 nodes, a target on the first, and sites on the next 16.
-fn short_streets(last_worth: Int, is_first_built: Bool) -> Job {
-  var job = Job { node_count: 2000 }
+fn short_streets(last_worth: Int, is_first_built: Bool) -> Puzzle {
+  var puzzle = Puzzle { node_count: 2000 }
   for first in 0..2000 by 20 {
-    job.targets.push(first)
+    puzzle.targets.push(first)
     for at in 1..20 {
       is_built = is_first_built and at == 1
-      job.links.push(Link { from: first + at - 1, to: first + at, cost: 10, is_built })
+      puzzle.links.push(Link { from: first + at - 1, to: first + at, cost: 10, is_built })
       if at <= 16 {
-        job.sites.push(Site { node: first + at, worth: if at == 16 { last_worth } else { 12 } })
+        puzzle.sites.push(Site { node: first + at, worth: if at == 16 { last_worth } else { 12 } })
       }
     }
   }
 
-  job
+  puzzle
 }
 
-fn try_short_streets(name: Str, job: Job, served_count: Int, cost: Int, total: Int) {
-  trees = timed_choice(name, job, 1s).trees()
+fn try_short_streets(name: Str, puzzle: Puzzle, served_count: Int, cost: Int, total: Int) {
+  trees = timed_choice(name, puzzle, 1s).trees()
   if trees.size != 100 { panic("each street should have a tree") }
   for street, one in trees {
     own = List.filled_by(16, at => 16 * street + at)
@@ -37,25 +38,29 @@ fn try_short_streets(name: Str, job: Job, served_count: Int, cost: Int, total: I
 const homes = 45_000
 
 // The street runs toward a row of homes, and each pays only once the one before is joined.
-fn long_street(extra_links: [Link<Int>]) -> Job {
-  var job = Job { node_count: 2 * homes + 1, targets: [0] }
-  for i in 1..=homes { job.links.push(Link { from: i - 1, to: i, cost: 10 }) }
+fn long_street(extra_links: [Link<Int>]) -> Puzzle {
+  var puzzle = Puzzle { node_count: 2 * homes + 1, targets: [0] }
+  for i in 1..=homes { puzzle.links.push(Link { from: i - 1, to: i, cost: 10 }) }
   for i in 1..=homes {
     cost = 100 + 20 * (homes - i)
-    job.links.push(Link { from: i, to: homes + i, cost })
-    job.sites.push(Site { node: homes + i, worth: cost + 15 })
+    puzzle.links.push(Link { from: i, to: homes + i, cost })
+    puzzle.sites.push(Site { node: homes + i, worth: cost + 15 })
   }
 
-  job.links.extend(extra_links)
-  job
+  puzzle.links.extend(extra_links)
+  puzzle
 }
 
-fn try_long_street(name: Str, job: Job) {
+fn try_long_street(name: Str, puzzle: Puzzle) {
   no_budget = Options { exact_steps: 0, swap_rounds: 0 }
   for choice in [
-    timed_choice(name, job, 5s),
-    timed_choice("{name}, no budget", Job { ..job, options: no_budget }, 5s),
-    timed("{name}, named", 5s, () => steiner.choose_named(job.links, job.targets, job.sites)),
+    timed_choice(name, puzzle, 5s),
+    timed_choice("{name}, no budget", puzzle, 5s, no_budget),
+    timed(
+      "{name}, named",
+      5s,
+      () => steiner.choose_named(puzzle.links, puzzle.targets, puzzle.sites),
+    ),
   ] {
     one = choice.trees()[0]
     if (one.served.size, one.tree.cost, one.total) != (homes, 20_254_500_000, 20_254_500_000) {
@@ -69,7 +74,7 @@ fn dear_link(from: Int, to: Int) -> Link<Int> { Link { from, to, cost: 1_000_000
 // Two built rows of `count` nodes, with a link between each pair and a home off each node.
 fn try_built_rows(count: Int, limit: Duration, total: Int) {
   target = 4 * count
-  var job = Job {
+  var puzzle = Puzzle {
     node_count: target + 1,
     links: [Link { from: target, to: 0, cost: 10_000_000 }],
     targets: [target],
@@ -79,19 +84,19 @@ fn try_built_rows(count: Int, limit: Duration, total: Int) {
   for i in 0..count {
     if i > 0 {
       for to in [i, count + i] {
-        job.links.push(Link { from: to - 1, to, cost: 0, is_built: true })
+        puzzle.links.push(Link { from: to - 1, to, cost: 0, is_built: true })
       }
     }
 
-    job.links.push(dear_link(i, count + i))
-    job.links.push(Link { from: i, to: 2 * count + i, cost: 1_299_995 + 25 * i })
-    job.sites.push(Site { node: 2 * count + i, worth: 700_000 + 20 * i })
-    job.links.push(Link { from: count + i, to: 3 * count + i, cost: 700_005 + 25 * i })
-    job.sites.push(Site { node: 3 * count + i, worth: 700_010 + 20 * i })
+    puzzle.links.push(dear_link(i, count + i))
+    puzzle.links.push(Link { from: i, to: 2 * count + i, cost: 1_299_995 + 25 * i })
+    puzzle.sites.push(Site { node: 2 * count + i, worth: 700_000 + 20 * i })
+    puzzle.links.push(Link { from: count + i, to: 3 * count + i, cost: 700_005 + 25 * i })
+    puzzle.sites.push(Site { node: 3 * count + i, worth: 700_010 + 20 * i })
   }
 
-  one = timed_choice("built rows of {count}", job, limit).trees()[0]
-  if one.tree.nodes != [target] or one.left_out.size != job.sites.size or one.total != total {
+  one = timed_choice("built rows of {count}", puzzle, limit).trees()[0]
+  if one.tree.nodes != [target] or one.left_out.size != puzzle.sites.size or one.total != total {
     panic("the built rows have the wrong answer")
   }
 }

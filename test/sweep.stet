@@ -1,7 +1,8 @@
 // Compares `connect` with the reference on many graphs. A valid graph that got no answer would
 // panic here, so this also tests that `connect`'s own checks always pass.
 
-import ../tests/puzzles { fault_in, random_puzzle }
+import ../tests/judge { fault_in }
+import ../tests/puzzles { random_puzzle }
 
 fn sweep(count: Int, size: Int, few: Int) {
   for seed in 0..count {

@@ -2,15 +2,15 @@
 
 import random
 import steiner { Link, Site }
-import ./site_puzzles { SitePuzzle }
+import ./puzzles { Puzzle }
 
 type Shape = street | comb | bush | binary | star
 
 // It has `count` groups of `size` nodes, each with targets and sites on up to `stops` of them.
 // Worths are on the scale of the costs, so that many sites nearly pay.
-pub fn random_forest(seed: Int, count: Int, size: Int, stops: Int) -> SitePuzzle {
+pub fn random_forest(seed: Int, count: Int, size: Int, stops: Int) -> Puzzle {
   var rng = random.new(seed)
-  var forest = SitePuzzle { node_count: count * size, links: [], targets: [], sites: [] }
+  var forest = Puzzle { node_count: count * size }
   most = [2, 20, steiner.max_total_cost / (4 * count * (size + stops))][rng.below(3)]
   for first in 0..count * size by size {
     shape = Shape.all[rng.below(Shape.all.size)]

@@ -2,8 +2,7 @@
 
 import random
 import steiner { Link, Options, Site, SiteTree, Tree, max_node_count }
-import ./puzzles { random_puzzle }
-import ./site_puzzles { SitePuzzle, with_sites }
+import ./puzzles { Puzzle, random_puzzle }
 
 // Every link costs the same, and there are too many targets for an exact tree.
 fn level_grid() -> List<Link<Int>> {
@@ -43,12 +42,12 @@ test "a separate street doesn't change a tree, whether it comes first or last" {
 }
 
 // Ties and small budgets leave the solvers the most to decide.
-fn tied_puzzle(seed: Int) -> SitePuzzle {
+fn tied_puzzle(seed: Int) -> Puzzle {
   var puzzle = random_puzzle(seed, 40, 1).crowded(seed)
   for edit link in puzzle.links { link.cost %= 3 }
   if puzzle.targets.is_empty() { puzzle.targets.push(0) }
 
-  sited = with_sites(puzzle, seed, 20)
+  sited = puzzle.with_sites(seed, 20)
   if seed % 3 == 0 { sited.with_promises(seed, 3) } else { sited }
 }
 
@@ -69,8 +68,8 @@ fn mixed<Item: Copy + Owned>(edit rng: random.Rng, own: [Item], others: [Item]) 
 }
 
 // Node n becomes `numbers[n]`.
-fn renumbered(puzzle: SitePuzzle, numbers: [Int]) -> SitePuzzle {
-  SitePuzzle {
+fn renumbered(puzzle: Puzzle, numbers: [Int]) -> Puzzle {
+  Puzzle {
     ..puzzle,
     links: puzzle.links.map(link => Link {
       ..link,
@@ -117,7 +116,7 @@ test "a group gets the same answer among any other links, targets, sites and num
 }
 
 test "named nodes get the same answer as numbered ones" (seed: Int) {
-  SitePuzzle { node_count, links, targets, sites } = tied_puzzle(seed)
+  Puzzle { node_count, links, targets, sites } = tied_puzzle(seed)
   options = Options { exact_steps: each(0, 300_000) }
   expect steiner.connect_named(links, targets, options)
     == steiner.connect(node_count, links, targets, options)

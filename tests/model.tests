@@ -4,9 +4,9 @@ import random
 import steiner { Link, Options, Plan, Site }
 import tasks
 import ./forests { random_forest }
-import ./puzzles { Puzzle, fault_in, fault_in_swaps, random_puzzle }
+import ./judge { fault_in, fault_in_choice, fault_in_swaps }
+import ./puzzles { Puzzle, random_puzzle }
 import ./reference
-import ./site_puzzles { SitePuzzle, fault_in_choice, with_sites }
 
 fn cost_of(links: [Link<Int>]) -> Int {
   links.sum(link => if link.is_built { 0 } else { link.cost })
@@ -175,11 +175,11 @@ test "graphs with many targets get an answer, which more swaps never make worse"
 // test/site_sweep.stet does the same for many more graphs.
 test "graphs with sites get what README.md promises" (seed: Int) {
   (size, count) = each((12, 8), (40, 30))
-  expect fault_in_choice(with_sites(random_puzzle(seed, size, 7), seed, count)) == none
+  expect fault_in_choice(random_puzzle(seed, size, 7).with_sites(seed, count)) == none
 }
 
 test "with no sites, or none that matter, the trees are connect's" (seed: Int) {
-  Puzzle { node_count, links, targets } = random_puzzle(seed, 40, 1).crowded(seed)
+  Puzzle { node_count, links, targets, .. } = random_puzzle(seed, 40, 1).crowded(seed)
   options = Options { exact_steps: 100_000 }
   idle = targets.map(node => Site<Int> { node, worth: 0 }) + [Site<Int> { node: 0, worth: 0 }]
   sites = idle.first_items(each(0, idle.size))
@@ -218,13 +218,7 @@ test "any promises get the best tree that keeps them, unless they make a loop" (
 
 test "the reference's optimum with promises agrees with trying every set of links" (seed: Int) {
   var rng = random.new(seed)
-  puzzle = SitePuzzle {
-    node_count: 7,
-    links: random_links(edit rng, 7, 9),
-    targets: [0],
-    sites: [],
-  }
-
+  puzzle = Puzzle { node_count: 7, links: random_links(edit rng, 7, 9) }
   links = puzzle.with_promises(seed, 3).links
   reached = reached_from(0, links)
   targets = Set.of(reference.with_ends(links, [0])).keys().filter(node => reached.has(node))
@@ -234,7 +228,7 @@ test "the reference's optimum with promises agrees with trying every set of link
 // test/promise_sweep.stet does the same for many more graphs.
 test "graphs with promises and sites get what README.md says" (seed: Int) {
   (size, count, promises) = each((12, 5, 2), (40, 20, 15))
-  puzzle = with_sites(random_puzzle(seed, size, 7), seed, count).with_promises(seed, promises)
+  puzzle = random_puzzle(seed, size, 7).with_sites(seed, count).with_promises(seed, promises)
   expect fault_in_choice(puzzle) == none
 }
 
@@ -243,7 +237,7 @@ test "a group with no loop gets the least total, and is marked exact with no bud
   forest = random_forest(seed, 1, size, stops)
   expect fault_in_choice(forest) is none
 
-  SitePuzzle { node_count, links, targets, sites } = forest
+  Puzzle { node_count, links, targets, sites } = forest
   options = Options { exact_steps: 0, swap_rounds: 0 }
   expect steiner.connect(node_count, links, targets, options).trees()[0].is_exact
   expect steiner.choose(node_count, links, targets, sites, options).trees()[0].tree.is_exact

@@ -1,10 +1,16 @@
-// Random graphs that give every step of the solver something to do, and a judge of its answers.
+// The input to a call, and random ones that give every step of the solver something to do.
 
+import graph { UnionFind }
 import random
-import steiner { Link, Options }
-import ./reference
+import steiner { Link, Site }
 
-pub data Puzzle { node_count: Int, links: List<Link<Int>>, targets: List<Int> }
+// `connect` is only given the first three.
+pub data Puzzle {
+  node_count: Int,
+  links: List<Link<Int>> = [],
+  targets: List<Int> = [],
+  sites: List<Site<Int>> = [],
+}
 
 type Shape = tangle | grid | cube | wheel | hubs
 
@@ -71,31 +77,38 @@ pub fn Puzzle.crowded(self, seed: Int) -> Puzzle {
   }
 }
 
-// Says what's wrong with the trees that `connect` gives as it's allowed more swaps.
-pub fn fault_in_swaps(puzzle: Puzzle) -> Text? {
-  Puzzle { node_count, links, targets } = puzzle
-  costs = [20, 2, 1, 0].map(swap_rounds => {
-    steiner.connect(node_count, links, targets, Options { exact_steps: 0, swap_rounds })
-      .trees()
-      .sum(tree => tree.cost)
+// Keeps some of the targets, and adds sites until there are `count` of both. Worths are on the
+// scale of the costs, so that many sites nearly pay.
+pub fn Puzzle.with_sites(self, seed: Int, count: Int) -> Puzzle {
+  var rng = random.new(seed ^ 1)
+  links = @links.map(link => Link {
+    ..link,
+    cost: if link.cost > 1000 { link.cost / 2 } else { link.cost },
   })
 
-  if costs.is_sorted() { none } else { "more rounds cost more: {costs}" }
+  targets = copy @targets.first_items(1 + min(rng.below(count), rng.below(count)))
+  dearest = links.map(link => link.cost).max() else 0
+  most = min(2 + dearest * (1 + rng.below(3)), steiner.max_total_cost / 2 / count)
+  sites = List.filled_by(count - targets.size, _ => Site<Int> {
+    node: rng.below(@node_count),
+    worth: rng.below(most),
+  })
+
+  Puzzle { node_count: @node_count, links, targets, sites }
 }
 
-// Says what's wrong with the cost of a tree that `connect` gives, with a budget or without.
-pub fn fault_in(puzzle: Puzzle) -> Text? {
-  Puzzle { node_count, links, targets } = puzzle
-  exact = steiner.connect(node_count, links, targets).trees()
-  quick = steiner.connect(node_count, links, targets, Options { exact_steps: 0 }).trees()
-  for at, group in exact {
-    best = reference.optimum(node_count, links, group.targets)
-    for tree in [group, quick[at]] {
-      if not best <= tree.cost <= 2 * best { return "it costs {tree.cost}, and the best {best}" }
-      if tree.is_exact and tree.cost != best { return "{tree.cost} isn't exact, as {best} is less" }
-      if not tree.is_exact and tree.targets.size <= 5 { return "a few targets aren't exact" }
-    }
+// Promises up to `count` of the links, which make no loop. Some get a twin that's built, so that
+// there's another way that costs no more.
+pub fn Puzzle.with_promises(take self, seed: Int, count: Int) -> Puzzle {
+  var rng = random.new(seed ^ 2), joined = UnionFind.new()
+  for _ in 0..min(1 + rng.below(count), @links.size) {
+    at = rng.below(@links.size)
+    link = @links[at]
+    if not joined.union(link.from, link.to) { continue }
+    @links[at].is_promised = true
+    if rng.below(4) == 0 { @links.push(Link { ..link, is_built: true }) }
   }
 
-  none
+  rng.shuffle(edit @links)
+  self
 }

@@ -1,15 +1,8 @@
 // Calls with limits on their time and memory, for the scripts in test/.
 
-import steiner { Choice, Link, Options, Site }
+import steiner { Choice, Options }
 import tasks
-
-pub data Job {
-  node_count: Int,
-  links: List<Link<Int>> = [],
-  targets: List<Int> = [],
-  sites: List<Site<Int>> = [],
-  options: Options = Options {},
-}
+import ./puzzles { Puzzle }
 
 // Runs some work, and panics if it needs more than this much of the processor's time, or 500 MB.
 pub fn timed<Result: Owned + Copy>(
@@ -28,7 +21,12 @@ pub fn timed<Result: Owned + Copy>(
   result
 }
 
-pub fn timed_choice(name: Str, job: Job, limit: Duration) -> Choice<Int> {
-  Job { node_count, links, targets, sites, options } = job
+pub fn timed_choice(
+  name: Str,
+  puzzle: Puzzle,
+  limit: Duration,
+  options: Options = Options {},
+) -> Choice<Int> {
+  Puzzle { node_count, links, targets, sites } = puzzle
   timed(name, limit, () => steiner.choose(node_count, links, targets, sites, options))
 }

@@ -1,59 +1,43 @@
-// Random sites for the graphs of puzzles.stet, and a judge of `choose` that goes by README.md's
-// words. It shares no code with the package.
+// Says what's wrong with the package's answers to a puzzle, going by README.md's words. It uses
+// only the package's public calls, and shares no code with it.
 
-import graph { UnionFind }
-import random
 import steiner { Choice, Link, Options, Site, SiteTree }
 import ./puzzles { Puzzle }
 import ./reference { all_distances, no_way }
 
-pub data SitePuzzle {
-  node_count: Int,
-  links: List<Link<Int>>,
-  targets: List<Int>,
-  sites: List<Site<Int>>,
-}
-
-// Keeps some of the targets, and adds sites until there are `count` of both. Worths are on the
-// scale of the costs, so that many sites nearly pay.
-pub fn with_sites(puzzle: Puzzle, seed: Int, count: Int) -> SitePuzzle {
-  var rng = random.new(seed ^ 1)
-  links = puzzle.links.map(link => Link {
-    ..link,
-    cost: if link.cost > 1000 { link.cost / 2 } else { link.cost },
+// Says what's wrong with the trees that `connect` gives as it's allowed more swaps.
+pub fn fault_in_swaps(puzzle: Puzzle) -> Text? {
+  Puzzle { node_count, links, targets, .. } = puzzle
+  costs = [20, 2, 1, 0].map(swap_rounds => {
+    steiner.connect(node_count, links, targets, Options { exact_steps: 0, swap_rounds })
+      .trees()
+      .sum(tree => tree.cost)
   })
 
-  targets = copy puzzle.targets.first_items(1 + min(rng.below(count), rng.below(count)))
-  dearest = links.map(link => link.cost).max() else 0
-  most = min(2 + dearest * (1 + rng.below(3)), steiner.max_total_cost / 2 / count)
-  sites = List.filled_by(count - targets.size, _ => Site<Int> {
-    node: rng.below(puzzle.node_count),
-    worth: rng.below(most),
-  })
-
-  SitePuzzle { node_count: puzzle.node_count, links, targets, sites }
+  if costs.is_sorted() { none } else { "more rounds cost more: {costs}" }
 }
 
-// Promises up to `count` of the links, which make no loop. Some get a twin that's built, so that
-// there's another way that costs no more.
-pub fn SitePuzzle.with_promises(take self, seed: Int, count: Int) -> SitePuzzle {
-  var rng = random.new(seed ^ 2), joined = UnionFind.new()
-  for _ in 0..min(1 + rng.below(count), @links.size) {
-    at = rng.below(@links.size)
-    link = @links[at]
-    if not joined.union(link.from, link.to) { continue }
-    @links[at].is_promised = true
-    if rng.below(4) == 0 { @links.push(Link { ..link, is_built: true }) }
+// Says what's wrong with the cost of a tree that `connect` gives, with a budget or without.
+pub fn fault_in(puzzle: Puzzle) -> Text? {
+  Puzzle { node_count, links, targets, .. } = puzzle
+  exact = steiner.connect(node_count, links, targets).trees()
+  quick = steiner.connect(node_count, links, targets, Options { exact_steps: 0 }).trees()
+  for at, group in exact {
+    best = reference.optimum(node_count, links, group.targets)
+    for tree in [group, quick[at]] {
+      if not best <= tree.cost <= 2 * best { return "it costs {tree.cost}, and the best {best}" }
+      if tree.is_exact and tree.cost != best { return "{tree.cost} isn't exact, as {best} is less" }
+      if not tree.is_exact and tree.targets.size <= 5 { return "a few targets aren't exact" }
+    }
   }
 
-  rng.shuffle(edit @links)
-  self
+  none
 }
 
 // Says what's wrong with an answer, for any of three budgets. The totals are only compared with the
 // least if there are few targets and sites.
-pub fn fault_in_choice(puzzle: SitePuzzle) -> Text? {
-  SitePuzzle { node_count, links, targets, sites } = puzzle
+pub fn fault_in_choice(puzzle: Puzzle) -> Text? {
+  Puzzle { node_count, links, targets, sites } = puzzle
   all_targets = reference.with_ends(links, targets)
   distance = all_distances(node_count, links)
   is_small = all_targets.size + sites.size <= 9
@@ -102,7 +86,7 @@ pub fn fault_in_choice(puzzle: SitePuzzle) -> Text? {
 }
 
 // Each site is either joined like a target, or paid for.
-fn least_total(puzzle: SitePuzzle, targets: [Int], sites: [Site<Int>]) -> Int {
+fn least_total(puzzle: Puzzle, targets: [Int], sites: [Site<Int>]) -> Int {
   var least = no_way
   for set in 0..1 << sites.size {
     var joined = copy targets, lost = 0
@@ -127,7 +111,7 @@ fn worth_on(sites: [Site<Int>], nodes: [Int]) -> Int {
   sites.sum(site => if nodes.has(site.node) { site.worth } else { 0 })
 }
 
-fn fault_in_accounts(puzzle: SitePuzzle, own: [Int], one: SiteTree<Int>) -> Text? {
+fn fault_in_accounts(puzzle: Puzzle, own: [Int], one: SiteTree<Int>) -> Text? {
   SiteTree { tree, served, left_out, total } = one
   if not tree.targets.all(target => tree.nodes.has(target)) { return "a target is missing" }
   for at, link in puzzle.links {
@@ -146,7 +130,7 @@ fn fault_in_accounts(puzzle: SitePuzzle, own: [Int], one: SiteTree<Int>) -> Text
   none
 }
 
-fn fault_in_branches(puzzle: SitePuzzle, distance: [List<Int>], one: SiteTree<Int>) -> Text? {
+fn fault_in_branches(puzzle: Puzzle, distance: [List<Int>], one: SiteTree<Int>) -> Text? {
   tree = one.tree
   used = tree.links.map(at => puzzle.links[at])
   if tree.nodes[0] != tree.targets[0] or Set.of(tree.nodes).size != used.size + 1 {
