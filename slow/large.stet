@@ -2,14 +2,28 @@
 // the solvers: `stet build slow/large.stet -o tmp/large && tmp/large`.
 
 import random
-import ../tests/million { grid, link, run, scattered, side, size }
+import ../tests/graphs { grid, random_link, random_nodes }
+import ../tests/million { run, side, size }
 
 fn main() {
   var rng = random.new(1)
-  run("grid, 10,000 targets", grid(edit rng, side), scattered(edit rng, 10_000), 1, false)
-  run("strip, 50,000 targets", grid(edit rng, 4), scattered(edit rng, 50_000), 1, false)
+  run(
+    "grid, 10,000 targets",
+    grid(edit rng, size, side),
+    random_nodes(edit rng, size, 10_000),
+    1,
+    false,
+  )
+  run(
+    "strip, 50,000 targets",
+    grid(edit rng, size, 4),
+    random_nodes(edit rng, size, 50_000),
+    1,
+    false,
+  )
 
-  tangle = grid(edit rng, 1) + List.filled_by(size, node => link(edit rng, node, rng.below(size)))
-  run("random links, 5 targets", tangle, scattered(edit rng, 5), 1, true)
-  run("random links, 1,000 targets", tangle, scattered(edit rng, 1000), 1, false)
+  tangle = grid(edit rng, size, 1)
+    + List.filled_by(size, node => random_link(edit rng, node, rng.below(size)))
+  run("random links, 5 targets", tangle, random_nodes(edit rng, size, 5), 1, true)
+  run("random links, 1,000 targets", tangle, random_nodes(edit rng, size, 1000), 1, false)
 }

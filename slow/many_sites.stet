@@ -3,13 +3,15 @@
 
 import random
 import steiner { Site }
-import ../tests/million { grid, scattered, side, size }
+import ../tests/graphs { grid, random_nodes }
+import ../tests/million { side, size }
 
 fn main() {
   var rng = random.new(1)
-  links = grid(edit rng, side)
+  links = grid(edit rng, size, side)
   for (count, most) in [(4, 100_000), (100_000, 200)] {
-    sites = scattered(edit rng, count).map(node => Site<Int> { node, worth: rng.below(most) })
+    sites =
+      random_nodes(edit rng, size, count).map(node => Site<Int> { node, worth: rng.below(most) })
     start = Clock.monotonic()
     one = steiner.choose(size, links, [size / 2], sites).trees()[0]
     Console.print("{count} sites: total {one.total} in {(Clock.monotonic() - start).ms()} ms")

@@ -3,7 +3,7 @@
 
 import random
 import steiner { Link, Site, Tree }
-import ../tests/million { link }
+import ../tests/graphs { grid, random_sites, rings, star }
 
 const side = 300
 const size = side * side
@@ -30,13 +30,9 @@ fn promising(links: [Link<Int>], is_chosen: fn(Link<Int>) -> Bool) -> List<Link<
 }
 
 fn main() {
-  var rng = random.new(1), streets = List<Link<Int>>()
-  for node in 0..size {
-    if (node + 1) % side != 0 { streets.push(link(edit rng, node, node + 1)) }
-    if node + side < size { streets.push(link(edit rng, node, node + side)) }
-  }
-
-  homes = List.filled_by(10_000, _ => Site<Int> { node: rng.below(size), worth: rng.below(150) })
+  var rng = random.new(1)
+  streets = grid(edit rng, size, side)
+  homes = random_sites(edit rng, size, 10_000, 150)
   for count in [2, 1000] {
     scattered = Set.of(rng.sample(streets, count))
     run("grid, {count} scattered", promising(streets, one => scattered.has(one)), homes)
@@ -50,9 +46,9 @@ fn main() {
     homes,
   )
 
-  star = List.filled_by(size - 1, node => link(edit rng, size - 1, node))
-  run("star, every spoke", promising(star, _ => true), homes)
+  spokes = star(edit rng, size - 1, size - 1)
+  run("star, every spoke", promising(spokes, _ => true), homes)
 
-  rings = List.filled_by(size, node => link(edit rng, node, node - node % 10 + (node + 1) % 10))
-  run("9,000 separate rings, one in each", promising(rings, one => one.from % 10 == 0), homes)
+  one_in_each = promising(rings(edit rng, size), one => one.from % 10 == 0)
+  run("9,000 separate rings, one in each", one_in_each, homes)
 }

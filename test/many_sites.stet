@@ -3,7 +3,7 @@
 
 import random
 import steiner { Link, Site }
-import ../tests/million { link }
+import ../tests/graphs { grid, random_nodes, random_sites, rings, star }
 
 const size = 90_000
 
@@ -20,20 +20,6 @@ fn run(name: Str, links: [Link<Int>], targets: [Int], sites: [Site<Int>]) {
 fn run_with_loop_too(name: Str, links: [Link<Int>], targets: [Int], sites: [Site<Int>]) {
   run(name, links, targets, sites)
   run("{name}, with a loop", links + [Link { from: 1, to: 3, cost: 10_000_000 }], targets, sites)
-}
-
-fn grid(edit rng: random.Rng, width: Int) -> List<Link<Int>> {
-  var links = List<Link<Int>>()
-  for node in 0..size {
-    if (node + 1) % width != 0 { links.push(link(edit rng, node, node + 1)) }
-    if node + width < size { links.push(link(edit rng, node, node + width)) }
-  }
-
-  links
-}
-
-fn homes(edit rng: random.Rng, count: Int, most: Int) -> List<Site<Int>> {
-  List.filled_by(count, _ => Site { node: rng.below(size), worth: rng.below(most) })
 }
 
 // The sites are on every other node of a street, and each pays once the one before is joined. Each
@@ -53,28 +39,32 @@ fn run_street_past_district(district: [Link<Int>]) {
 
 fn main() {
   var rng = random.new(1)
-  streets = grid(edit rng, 300)
+  streets = grid(edit rng, size, 300)
   for most in [50, 120, 200, 1_000_000] {
     run(
       "grid, 10,000 sites worth up to {most}",
       streets,
       [size / 2 + 150],
-      homes(edit rng, 10_000, most),
+      random_sites(edit rng, size, 10_000, most),
     )
   }
 
-  targets = List.filled_by(1000, _ => rng.below(size))
-  run("grid, 1,000 targets too", streets, targets, homes(edit rng, 10_000, 150))
-  run("grid, 4 sites", streets, [0], homes(edit rng, 4, 20_000))
-  run("level grid", streets.map(one => Link { ..one, cost: 1 }), [0], homes(edit rng, 10_000, 6))
+  targets = random_nodes(edit rng, size, 1000)
+  run("grid, 1,000 targets too", streets, targets, random_sites(edit rng, size, 10_000, 150))
+  run("grid, 4 sites", streets, [0], random_sites(edit rng, size, 4, 20_000))
+  run(
+    "level grid",
+    streets.map(one => Link { ..one, cost: 1 }),
+    [0],
+    random_sites(edit rng, size, 10_000, 6),
+  )
 
   fine = streets.map(one => Link { ..one, cost: rng.below(1 << 40) })
-  run("grid with large costs", fine, [0], homes(edit rng, 10_000, 1 << 41))
+  run("grid with large costs", fine, [0], random_sites(edit rng, size, 10_000, 1 << 41))
   run_street_past_district(streets)
-  run_with_loop_too("line", grid(edit rng, 1), [0], homes(edit rng, size, 120))
+  run_with_loop_too("line", grid(edit rng, size, 1), [0], random_sites(edit rng, size, size, 120))
 
-  star = List.filled_by(size, node => link(edit rng, 0, node))
-  run_with_loop_too("star", star, [1], homes(edit rng, size, 100))
+  run_with_loop_too("star", star(edit rng, 0, size), [1], random_sites(edit rng, size, size, 100))
 
   // The hub's cluster runs out of funds, and is set going again by each site in turn.
   spokes = List.filled_by(size, node => Link<Int> { from: 0, to: node, cost: 10 * node })
@@ -85,11 +75,10 @@ fn main() {
     List.filled_by(size / 2, node => Site<Int> { node, worth: 10 * node + 1 }),
   )
 
-  rings = List.filled_by(size, node => link(edit rng, node, node - node % 10 + (node + 1) % 10))
   run(
     "9,000 separate rings",
-    rings,
+    rings(edit rng, size),
     List.filled_by(size / 10, at => 10 * at),
-    homes(edit rng, size / 2, 100),
+    random_sites(edit rng, size, size / 2, 100),
   )
 }
