@@ -2,28 +2,28 @@
 // the solvers: `stet build slow/large.stet -o tmp/large && tmp/large`.
 
 import random
-import ../tests/graphs { grid, random_link, random_nodes }
-import ../tests/million { run, side, size }
+import ../tests/graphs { grid, random_link }
+import ../tests/million { scattered, side, size, try_connect }
 
 fn main() {
   var rng = random.new(1)
-  run(
+  try_connect(
     "grid, 10,000 targets",
     grid(edit rng, size, side),
-    random_nodes(edit rng, size, 10_000),
+    scattered(edit rng, 10_000),
     1,
     false,
   )
-  run(
+  try_connect(
     "strip, 50,000 targets",
     grid(edit rng, size, 4),
-    random_nodes(edit rng, size, 50_000),
+    scattered(edit rng, 50_000),
     1,
     false,
   )
 
   tangle = grid(edit rng, size, 1)
     + List.filled_by(size, node => random_link(edit rng, node, rng.below(size)))
-  run("random links, 5 targets", tangle, random_nodes(edit rng, size, 5), 1, true)
-  run("random links, 1,000 targets", tangle, random_nodes(edit rng, size, 1000), 1, false)
+  try_connect("random links, 5 targets", tangle, scattered(edit rng, 5), 1, true)
+  try_connect("random links, 1,000 targets", tangle, scattered(edit rng, 1000), 1, false)
 }

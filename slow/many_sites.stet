@@ -3,17 +3,17 @@
 
 import random
 import steiner { Site }
-import ../tests/graphs { grid, random_nodes }
-import ../tests/million { side, size }
+import ../tests/graphs { grid }
+import ../tests/million { limits, scattered, side, size }
+import ../tests/puzzles { Puzzle }
+import ../tests/timed { timed_choice }
 
 fn main() {
   var rng = random.new(1)
   links = grid(edit rng, size, side)
   for (count, most) in [(4, 100_000), (100_000, 200)] {
-    sites =
-      random_nodes(edit rng, size, count).map(node => Site<Int> { node, worth: rng.below(most) })
-    start = Clock.monotonic()
-    one = steiner.choose(size, links, [size / 2], sites).trees()[0]
-    Console.print("{count} sites: total {one.total} in {(Clock.monotonic() - start).ms()} ms")
+    sites = scattered(edit rng, count).map(node => Site<Int> { node, worth: rng.below(most) })
+    puzzle = Puzzle { node_count: size, links, targets: [size / 2], sites }
+    _ = timed_choice("{count} sites", puzzle, limits)
   }
 }

@@ -5,7 +5,7 @@
 import random
 import steiner { Link, Options, Site }
 import ../tests/puzzles { Puzzle }
-import ../tests/timed { timed_choice }
+import ../tests/timed { Limits, timed_choice }
 
 const homes = 30_000
 
@@ -110,7 +110,7 @@ fn main() {
 
         puzzle = street(edit rng, shape)
         options = [Options { exact_steps: 0, swap_rounds: 0 }, Options {}][rng.below(2)]
-        choice = timed_choice("{shape}", puzzle, 5s, options)
+        choice = timed_choice("{shape}", puzzle, Limits { cpu: 5s }, options)
         if choice.trees()[0].served.size != puzzle.sites.size { panic("a home was left out") }
       }
     }

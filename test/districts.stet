@@ -5,7 +5,7 @@
 import random
 import steiner { Link, Site }
 import ../tests/puzzles { Puzzle }
-import ../tests/timed { timed_choice }
+import ../tests/timed { Limits, timed_choice }
 
 const homes = 20_000
 
@@ -57,7 +57,7 @@ fn main() {
     for take_turns in [true, false] {
       for unit in [1, 1_000_000] {
         shape = Shape { districts, take_turns, unit }
-        one = timed_choice("{shape}", town(edit rng, shape), 5s).trees()[0]
+        one = timed_choice("{shape}", town(edit rng, shape), Limits { cpu: 5s }).trees()[0]
         if not one.served.is_empty() { panic("a home was served that doesn't pay") }
       }
     }

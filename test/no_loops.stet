@@ -4,7 +4,7 @@
 import steiner
 import ../tests/forests { random_forest }
 import ../tests/puzzles { Puzzle }
-import ../tests/timed { timed }
+import ../tests/timed { Limits, timed }
 
 const node_count = 40_000
 
@@ -13,7 +13,7 @@ fn main() {
     for stops in [3, 8, 11, 14, 17, size / 2].filter(count => count < size) + [size] {
       Puzzle { links, targets, sites, .. } =
         random_forest(size + stops, node_count / size, size, stops)
-      trees = timed("groups of {size} nodes and {stops} stops", 2s, () => {
+      trees = timed("groups of {size} nodes and {stops} stops", Limits { cpu: 2s }, () => {
         steiner.connect(node_count, links, targets).trees()
           + steiner.choose(node_count, links, targets, sites).trees().map(one => one.tree)
       })

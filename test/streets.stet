@@ -2,7 +2,7 @@
 
 import steiner { Link, Options, Site }
 import ../tests/puzzles { Puzzle }
-import ../tests/timed { timed, timed_choice }
+import ../tests/timed { Limits, timed, timed_choice }
 
 // Each of 100 streets has 20 nodes, a target on the first, and sites on the next 16.
 fn short_streets(last_worth: Int, is_first_built: Bool) -> Puzzle {
@@ -22,7 +22,7 @@ fn short_streets(last_worth: Int, is_first_built: Bool) -> Puzzle {
 }
 
 fn try_short_streets(name: Str, puzzle: Puzzle, served_count: Int, cost: Int, total: Int) {
-  trees = timed_choice(name, puzzle, 1s).trees()
+  trees = timed_choice(name, puzzle, Limits { cpu: 1s }).trees()
   if trees.size != 100 { panic("each street should have a tree") }
   for street, one in trees {
     own = List.filled_by(16, at => 16 * street + at)
@@ -53,12 +53,13 @@ fn long_street(extra_links: [Link<Int>]) -> Puzzle {
 
 fn try_long_street(name: Str, puzzle: Puzzle) {
   no_budget = Options { exact_steps: 0, swap_rounds: 0 }
+  limits = Limits { cpu: 5s }
   for choice in [
-    timed_choice(name, puzzle, 5s),
-    timed_choice("{name}, no budget", puzzle, 5s, no_budget),
+    timed_choice(name, puzzle, limits),
+    timed_choice("{name}, no budget", puzzle, limits, no_budget),
     timed(
       "{name}, named",
-      5s,
+      limits,
       () => steiner.choose_named(puzzle.links, puzzle.targets, puzzle.sites),
     ),
   ] {
@@ -72,7 +73,7 @@ fn try_long_street(name: Str, puzzle: Puzzle) {
 fn dear_link(from: Int, to: Int) -> Link<Int> { Link { from, to, cost: 1_000_000 } }
 
 // Two built rows of `count` nodes, with a link between each pair and a home off each node.
-fn try_built_rows(count: Int, limit: Duration, total: Int) {
+fn try_built_rows(count: Int, limits: Limits, total: Int) {
   target = 4 * count
   var puzzle = Puzzle {
     node_count: target + 1,
@@ -95,7 +96,7 @@ fn try_built_rows(count: Int, limit: Duration, total: Int) {
     puzzle.sites.push(Site { node: 3 * count + i, worth: 700_010 + 20 * i })
   }
 
-  one = timed_choice("built rows of {count}", puzzle, limit).trees()[0]
+  one = timed_choice("built rows of {count}", puzzle, limits).trees()[0]
   if one.tree.nodes != [target] or one.left_out.size != puzzle.sites.size or one.total != total {
     panic("the built rows have the wrong answer")
   }
@@ -110,6 +111,6 @@ fn main() {
   fences = List.filled_by(homes - 1, at => dear_link(homes + 1 + at, homes + 2 + at))
   try_long_street("long street with many loops", long_street(fences))
 
-  try_built_rows(8000, 2s, 12_480_520_000)
-  try_built_rows(32_000, 10s, 65_280_280_000)
+  try_built_rows(8000, Limits { cpu: 2s }, 12_480_520_000)
+  try_built_rows(32_000, Limits { cpu: 10s }, 65_280_280_000)
 }
