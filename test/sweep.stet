@@ -1,22 +1,11 @@
-// Compares `connect` with the reference on many graphs. A valid graph that got no answer would
-// panic here, so this also tests that `connect`'s own checks always pass.
+// Compares `connect` with the reference on many graphs.
 
 import ../tests/judge { fault_in }
 import ../tests/puzzles { random_puzzle }
-
-fn sweep(count: Int, size: Int, few: Int) {
-  for seed in 0..count {
-    if fault_in(random_puzzle(seed, size, few)) is some(fault) {
-      Log.line("random_puzzle({seed}, {size}, {few}): {fault}")
-      panic("a tree has the wrong cost")
-    }
-  }
-
-  Console.print("{count} graphs of size {size} agree with the reference")
-}
+import ../tests/sweeping { sweep }
 
 fn main() {
-  sweep(100_000, 10, 5)
-  sweep(15_000, 30, 8)
-  sweep(1000, 100, 9)
+  for (count, size, few) in [(100_000, 10, 5), (15_000, 30, 8), (1000, 100, 9)] {
+    sweep("graphs of size {size}", count, seed => fault_in(random_puzzle(seed, size, few)))
+  }
 }
