@@ -1,48 +1,8 @@
 // Worked cases for promised links. Most nodes are letters.
 
-import steiner { Choice, Link, Options, Plan, Problem, Site, Tree, max_node_count, max_total_cost }
+import steiner { Link, Options, Problem, Site, Tree, max_node_count, max_total_cost }
 import tasks
-
-fn link(from: u8, to: u8, cost: Int) -> Link<Int> { Link { from, to, cost } }
-
-fn promised(from: u8, to: u8, cost: Int) -> Link<Int> { Link { from, to, cost, is_promised: true } }
-
-fn built(link: Link<Int>) -> Link<Int> { Link { ..link, is_built: true } }
-
-fn site(node: u8, worth: Int) -> Site<Int> { Site { node, worth } }
-
-fn nodes(letters: Str) -> List<Int> { letters.bytes.map(letter => Int(letter)) }
-
-// These loops make room for 256 nodes, so that their numbers are used as they are.
-const padding: List<Link<Int>> = List.filled(128, link(0, 0, 0))
-
-// Asks in each of three ways: by name, by numbers that are mostly unused, and by numbers that are
-// used as they are.
-fn choose(
-  links: [Link<Int>],
-  targets: Str,
-  sites: [Site<Int>],
-  options: Options = Options {},
-) -> Choice<Int> {
-  match each(0..3) {
-    0 => steiner.choose_named(links, nodes(targets), sites, options)
-    1 => steiner.choose(max_node_count, links, nodes(targets), sites, options)
-    else => steiner.choose(256, links + padding, nodes(targets), sites, options)
-  }
-}
-
-// Asks in the same three ways with no sites, and then with an empty list of them.
-fn ask(links: [Link<Int>], targets: Str, options: Options = Options {}) -> Plan<Int> {
-  match each(0..4) {
-    0 => steiner.connect_named(links, nodes(targets), options)
-    1 => steiner.connect(max_node_count, links, nodes(targets), options)
-    2 => steiner.connect(256, links + padding, nodes(targets), options)
-    else => match choose(links, targets, [], options).plan {
-      :joined(one) => :joined(one.tree)
-      :separate(trees) => :separate(trees.map(one => one.tree))
-    }
-  }
-}
+import ./letters { built, choose, connect, link, no_budget, nodes, promised, site }
 
 fn exact(targets: Str, in_tree: Str, links: [Int], cost: Int) -> Tree<Int> {
   Tree { targets: nodes(targets), nodes: nodes(in_tree), links: copy links, cost, is_exact: true }
@@ -52,30 +12,30 @@ test "a promised link is used, though its way is dearer" {
   (is_promised, expected) =
     each((true, exact("XYA", "XAY", [1, 2], 6)), (false, exact("XY", "XY", [0], 4)))
   links = [link('X', 'Y', 4), Link { ..link('X', 'A', 3), is_promised }, link('A', 'Y', 3)]
-  expect ask(links, "XY") == :joined(expected)
+  expect connect(links, "XY") == :joined(expected)
 }
 
 test "of two links between the same nodes, the promised one is used" {
   (other, wanted) = (link('X', 'Y', 1), promised('X', 'Y', 3))
   (links, cost) =
     each(([other, wanted], 3), ([built(other), wanted], 3), ([built(other), built(wanted)], 0))
-  expect ask(links, "XY") == :joined(exact("XY", "XY", [1], cost))
+  expect connect(links, "XY") == :joined(exact("XY", "XY", [1], cost))
 }
 
 test "a promised link is used beside a built way, and none of that way is left" {
   links = [built(link('X', 'P', 9)), built(link('P', 'Y', 9)), promised('X', 'Y', 5)]
-  expect ask(links, "XY") == :joined(exact("XY", "XY", [2], 5))
+  expect connect(links, "XY") == :joined(exact("XY", "XY", [2], 5))
 }
 
 test "a promised link off to one side is joined, and its ends follow the targets" {
   links = [link('X', 'Y', 2), link('Y', 'A', 4), promised('B', 'A', 7)]
-  expect ask(links, "XY") == :joined(exact("XYBA", "XYAB", [0, 1, 2], 13))
+  expect connect(links, "XY") == :joined(exact("XYBA", "XYAB", [0, 1, 2], 13))
 }
 
 test "a promised link that can't be reached is a group of its own" {
   links = [link('X', 'Y', 2), promised('C', 'D', 6)]
-  expect ask(links, "XY") == :separate([exact("XY", "XY", [0], 2), exact("CD", "CD", [1], 6)])
-  expect ask(links, "") == :joined(exact("CD", "CD", [1], 6))
+  expect connect(links, "XY") == :separate([exact("XY", "XY", [0], 2), exact("CD", "CD", [1], 6)])
+  expect connect(links, "") == :joined(exact("CD", "CD", [1], 6))
 }
 
 test "a promise makes a home pay" {
@@ -131,15 +91,15 @@ test "a long street keeps its promises with no budget" {
   homes = List.filled_by(40, at => u8('A' + at))
   street = List.filled_by(39, at => promised(homes[at], homes[at + 1], 10))
   links = street + homes.map(home => link(home, '*', 1))
-  :joined(tree) = ask(links, "A", Options { exact_steps: 0, swap_rounds: 0 }) else panic("separate")
+  :joined(tree) = connect(links, "A", no_budget) else panic("separate")
   expect tree.links == List.filled_by(39, at => at) and tree.cost == 390
 }
 
 test "a promised link's cost follows the usual limits" {
   dear = promised('X', 'Y', max_total_cost)
-  expect ask([dear, built(promised('Y', 'A', -1))], "").trees()[0].cost == max_total_cost
-  expect ask([dear, link('Y', 'A', 1)], "") fails :costs_too_large
-  expect ask([link('X', 'Y', 1), promised('Y', 'A', -1)], "") fails :negative_cost(1)
+  expect connect([dear, built(promised('Y', 'A', -1))], "").trees()[0].cost == max_total_cost
+  expect connect([dear, link('Y', 'A', 1)], "") fails :costs_too_large
+  expect connect([link('X', 'Y', 1), promised('Y', 'A', -1)], "") fails :negative_cost(1)
 }
 
 test "a promised link's bad end is the link's problem, and not a target's" {
@@ -151,15 +111,15 @@ test "a tree that isn't exact is within twice the best, however dear its promise
   links = List.filled_by(8, at => link(u8('A' + at), '*', 100))
     + List.filled_by(8, at => link(u8('A' + at), u8('A' + (at + 1) % 8), 199))
     + [promised('A', 'Z', 1_000_000)]
-  tree = ask(links, "ABCDEFGH", Options { exact_steps: 0 }).trees()[0]
+  tree = connect(links, "ABCDEFGH", Options { exact_steps: 0 }).trees()[0]
   expect not tree.is_exact and tree.links.has(16) and 1_000_800 <= tree.cost <= 1_001_600
 }
 
 test "promised links that make a loop are refused, at the first that closes one" {
   (xy, ya, ax) = (promised('X', 'Y', 1), promised('Y', 'A', 1), promised('A', 'X', 1))
-  expect ask([promised('X', 'X', 0)], "X") fails :promised_loop(0)
-  expect ask([xy, built(promised('Y', 'X', 1))], "") fails :promised_loop(1)
-  expect ask([xy, link('A', 'X', 1), ya, ax, xy], "B") fails :promised_loop(3)
+  expect connect([promised('X', 'X', 0)], "X") fails :promised_loop(0)
+  expect connect([xy, built(promised('Y', 'X', 1))], "") fails :promised_loop(1)
+  expect connect([xy, link('A', 'X', 1), ya, ax, xy], "B") fails :promised_loop(3)
   expect "{Problem.promised_loop(3)}" == "link 3 closes a loop of promised links"
 }
 
@@ -170,12 +130,12 @@ test "a loop is allowed if one of its links isn't promised" {
     promised('Y', 'A', 1),
     link('X', 'X', 0),
   ]
-  expect ask(links, "") == :joined(exact("XYA", "XYA", [1, 2], 2))
+  expect connect(links, "") == :joined(exact("XYA", "XYA", [1, 2], 2))
 }
 
 test "a loop is reported after the links' other problems, and before the sites'" {
   ring = promised('X', 'X', 1)
-  expect ask([ring, link('X', 'Y', -1)], "") fails :negative_cost(1)
+  expect connect([ring, link('X', 'Y', -1)], "") fails :negative_cost(1)
   expect choose([ring], "", [Site { node: -1, worth: -1 }]) fails :promised_loop(0)
 }
 

@@ -2,28 +2,7 @@
 
 import steiner { Choice, Link, Options, Problem, Site, max_node_count, max_total_cost }
 import tasks
-
-fn link(from: u8, to: u8, cost: Int) -> Link<Int> { Link { from, to, cost } }
-
-fn site(node: u8, worth: Int) -> Site<Int> { Site { node, worth } }
-
-fn nodes(letters: Str) -> List<Int> { letters.bytes.map(letter => Int(letter)) }
-
-// Asks in each of three ways: by name, by numbers that are mostly unused, and by numbers that are
-// used as they are. The loops at the end only make room for those.
-fn ask(
-  links: [Link<Int>],
-  targets: Str,
-  sites: [Site<Int>],
-  options: Options = Options {},
-) -> Choice<Int> {
-  match each(0..3) {
-    0 => steiner.choose_named(links, nodes(targets), sites, options)
-    1 => steiner.choose(max_node_count, links, nodes(targets), sites, options)
-    else =>
-      steiner.choose(256, links + List.filled(128, link(0, 0, 0)), nodes(targets), sites, options)
-  }
-}
+import ./letters { built, choose, link, no_budget, nodes, site }
 
 // Each tree's cost, served sites, left-out sites and total.
 fn accounts(choice: Choice<Int>) -> Text {
@@ -34,7 +13,7 @@ fn is_exact(choice: Choice<Int>) -> Bool { choice.trees().all(one => one.tree.is
 
 test "two sites share a trench that neither pays for alone" {
   links = [link('X', 'J', 10), link('J', 'A', 2), link('J', 'B', 2), link('X', 'C', 9)]
-  choice = ask(links, "X", [site('A', 8), site('B', 8), site('C', 5)])
+  choice = choose(links, "X", [site('A', 8), site('B', 8), site('C', 5)])
   expect accounts(choice) == "14 [0, 1] [2] 19" and is_exact(choice)
   expect choice.trees()[0].tree.links.sorted() == [0, 1, 2]
 }
@@ -47,7 +26,7 @@ test "a site that only breaks even is left out" {
     (true, 0, "0 [] [0] 0", "X"),
   )
 
-  choice = ask([Link { ..link('X', 'A', 5), is_built }], "X", [site('A', worth)])
+  choice = choose([Link { ..link('X', 'A', 5), is_built }], "X", [site('A', worth)])
   expect accounts(choice) == expected and is_exact(choice)
   expect choice.trees()[0].tree.nodes == nodes(in_tree)
 }
@@ -55,20 +34,20 @@ test "a site that only breaks even is left out" {
 const triangle: List<Link<Int>> = [link('X', 'Y', 10), link('X', 'A', 6), link('A', 'Y', 6)]
 
 test "a site that's worth the detour moves the route" {
-  choice = ask(triangle, "XY", [site('A', 3)])
+  choice = choose(triangle, "XY", [site('A', 3)])
   expect accounts(choice) == "12 [0] [] 12" and is_exact(choice)
   expect choice.trees().map(one => (one.tree.nodes, one.tree.links)) == [(nodes("XAY"), [1, 2])]
 }
 
 test "a site that isn't worth the detour leaves the route alone" {
-  choice = ask(triangle, "XY", [site('A', 1)])
+  choice = choose(triangle, "XY", [site('A', 1)])
   expect accounts(choice) == "10 [] [0] 11" and is_exact(choice)
   expect choice.trees()[0].tree.links == [0]
 }
 
 test "sites on one node add up, and those on the way are served" {
   links = [link('X', 'P', 1), link('P', 'Y', 1), link('Y', 'A', 7)]
-  choice = ask(links, "XY", [site('A', 4), site('P', 0), site('A', 4), site('X', 2)])
+  choice = choose(links, "XY", [site('A', 4), site('P', 0), site('A', 4), site('X', 2)])
   expect accounts(choice) == "9 [0, 1, 2, 3] [] 9" and is_exact(choice)
   expect choice.trees().map(one => (one.tree.targets, one.tree.links)) == [(nodes("XY"), [0, 1, 2])]
 }
@@ -81,7 +60,7 @@ test "a site belongs to the group that could reach it, or else is out of reach" 
   )
 
   sites = [site('A', 5), site('B', 5), site('C', 100), site('D', 100), site('E', 1)]
-  choice = ask([link('X', 'A', 3), link('Y', 'B', 9), link('C', 'D', 1)], targets, sites)
+  choice = choose([link('X', 'A', 3), link('Y', 'B', 9), link('C', 'D', 1)], targets, sites)
   expect accounts(choice) == expected and is_exact(choice)
   expect (choice.plan is :joined(_)) == is_joined and "{choice.out_of_reach}" == out_of_reach
   expect choice.trees()[0].tree.nodes == nodes(if targets == "" { "" } else { "XA" })
@@ -93,12 +72,10 @@ test "a village pays for its road with no budget, and the farms are left out" {
     + homes.map(home => link(home, 'J', 1))
     + farms.map(farm => link(farm, 'X', 2))
   sites = homes.map(home => site(home, 10)) + farms.map(farm => site(farm, 1))
-  choice = ask(links, "X", sites, Options { exact_steps: 0, swap_rounds: 0 })
+  choice = choose(links, "X", sites, no_budget)
   expect accounts(choice)
     == "140 {List.filled_by(40, at => at)} {List.filled_by(40, at => 40 + at)} 180"
 }
-
-const no_budget = Options { exact_steps: 0, swap_rounds: 0 }
 
 // Eight nodes in a row, from `first` on.
 fn street(first: u8) -> List<Link<Int>> {
@@ -126,7 +103,7 @@ test "each group has its own exact mark" {
 }
 
 test "a site on a target that has no links is served" {
-  choice = ask([link('a', 'b', 3)], "ac", [site('c', 5), site('b', 2), site('d', 7)])
+  choice = choose([link('a', 'b', 3)], "ac", [site('c', 5), site('b', 2), site('d', 7)])
   expect accounts(choice) == "0 [] [1] 2; 0 [0] [] 0" and is_exact(choice)
   expect choice.plan is :separate(_) and choice.out_of_reach == [2]
   expect choice.trees().map(one => one.tree.nodes) == [nodes("a"), nodes("c")]
@@ -134,7 +111,7 @@ test "a site on a target that has no links is served" {
 }
 
 test "a bad site is refused, with its position" {
-  expect ask([link('X', 'A', 5)], "X", [site('A', 1), site('A', -1)]) fails :negative_worth(1)
+  expect choose([link('X', 'A', 5)], "X", [site('A', 1), site('A', -1)]) fails :negative_worth(1)
 
   outside = Site<Int> { node: each(2, -1, Int.min_value(), Int.max_value()), worth: 1 }
   expect steiner.choose(2, [link(0, 1, 5)], [0], [outside]) fails :unknown_site(0)
@@ -148,22 +125,22 @@ test "a site outside the graph is reported before an earlier one's worth" {
 }
 
 test "what connect refuses is refused with sites too" {
-  expect ask([link('X', 'A', -5)], "X", [site('A', -1)]) fails :negative_cost(0)
-  expect ask([link('X', 'A', max_total_cost + 1)], "X", []) fails :costs_too_large
+  expect choose([link('X', 'A', -5)], "X", [site('A', -1)]) fails :negative_cost(0)
+  expect choose([link('X', 'A', max_total_cost + 1)], "X", []) fails :costs_too_large
   expect steiner.choose(2, [], [7], [site(9, 1)]) fails :unknown_target(7)
 }
 
 test "worths count toward the limit, even out of reach" {
   road = link('X', 'A', 5)
-  expect accounts(ask([road], "X", [site('A', max_total_cost - 5)])) == "5 [0] [] 5"
+  expect accounts(choose([road], "X", [site('A', max_total_cost - 5)])) == "5 [0] [] 5"
 
   too_much = site(each('A', 'E'), each(max_total_cost - 4, Int.max_value()))
-  expect ask([road], "X", [too_much]) fails :worths_too_large
+  expect choose([road], "X", [too_much]) fails :worths_too_large
 }
 
 test "a built link leaves more room for worths" {
-  built = Link { ..link('X', 'A', 5), is_built: true }
-  expect accounts(ask([built], "X", [site('A', max_total_cost - 4)])) == "0 [0] [] 0"
+  road = built(link('X', 'A', 5))
+  expect accounts(choose([road], "X", [site('A', max_total_cost - 4)])) == "0 [0] [] 0"
 }
 
 test "a site's problem says what's wrong" {
