@@ -119,7 +119,7 @@ fn tree_for(
   used = Set.of(bare.links)
   bare_edges = group.instance.edges.filter(edge => used.has(edge.id))
   promised = promised_edges(links, group.instance)
-  chosen = solve_sites.choose(group.instance, worth, bare_edges, options, promised)
+  chosen = solve_sites.choose(group.instance, promised, worth, bare_edges, options)
   one = with_sites(links, laid_out(links, group, chosen.solution), sites, own)
   if one.total != chosen.total + sunk_cost(links, one.tree.links) {
     panic("the solver's total isn't its tree's")

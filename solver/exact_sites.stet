@@ -35,7 +35,7 @@ pub fn stops_of(instance: Instance, worth: [Cost]) -> List<Int> {
 }
 
 // The instance in which every stop is a target, which takes as much work to solve.
-pub fn with_all(instance: Instance, stops: [Int]) -> Instance {
+pub fn with_stops_as_targets(instance: Instance, stops: [Int]) -> Instance {
   Instance { ..instance, targets: [instance.targets[0]] + stops }
 }
 
@@ -54,7 +54,8 @@ pub fn best_tree(instance: Instance, network: Network, worth: [Cost]) -> exact.B
 
   root = instance.targets[0]
   proof last_row_is_least(instance, worth, stops, table, root)
-  tree = with_all(instance, stops).tree_over(trace_back(instance, network, worth, stops, table))
+  tree = with_stops_as_targets(instance, stops)
+    .tree_over(trace_back(instance, network, worth, stops, table))
   exact.Best { edges: prune(instance, worth, tree), floor: table[table.size - 1][root] }
 }
 

@@ -7,8 +7,9 @@ import ./branches { prune, total_of }
 import ./exact { Best }
 import ./instance { Cost, Edge, Instance, Peeled, flags, peel }
 
-// An instance is connected, so it's enough to count its edges. One from a node to itself is no use
-// to a tree, and doesn't count.
+// Whether the instance has no loop. It's connected, so it's enough to count its edges. One from a
+// node to itself is no use to a tree, and doesn't count. Two between the same nodes would count as
+// a loop, so run `simplify.keep_cheapest` on the edges first.
 pub fn applies_to(instance: Instance) -> Bool {
   instance.edges.count(edge => edge.a != edge.b) < instance.node_count
 }

@@ -7,6 +7,7 @@ test is_loop_free {
   [(0, 1, 1), (1, 2, 1)]            => true
   [(0, 1, 1), (1, 1, 1), (1, 2, 1)] => true
   [(0, 1, 1), (1, 2, 1), (2, 0, 1)] => false
+  [(0, 1, 1), (1, 2, 1), (2, 1, 1)] => false  // `keep_cheapest` hasn't been run.
 }
 
 test "the tree has the least total, even with free edges and ones from a node to itself" (

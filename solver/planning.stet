@@ -85,7 +85,7 @@ fn tree_for(links: [Link<Int>], group: Group, options: Options) -> Tree<Int> {
   }
 
   promised = promised_edges(links, group.instance)
-  laid_out(links, group, solve.solve(group.instance, options, promised))
+  laid_out(links, group, solve.solve(group.instance, promised, options))
 }
 
 // Puts a solution in the caller's terms, and in the order for laying.

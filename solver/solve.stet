@@ -13,8 +13,9 @@ pub const always_exact_targets = 5
 
 // How much work to spend on each group of targets.
 pub data Options {
-  // A group of more than five targets and sites is solved exactly if that takes at most this many
-  // steps. A step is a nanosecond or so, and every four steps may need a byte of memory.
+  // A group is always solved exactly if its targets and sites are on five nodes or fewer, or if its
+  // links make no loop. Any other is solved exactly if that takes at most this many steps. A step
+  // is a nanosecond or so, and every four steps may need a byte of memory.
   exact_steps: Size = 1_000_000_000,
   // Otherwise its tree gets at most this many rounds of swapping paths for cheaper ones. A round
   // takes about two searches of the graph.
@@ -24,7 +25,7 @@ pub data Options {
 pub data Solution { edges: List<Edge>, is_exact: Bool }
 
 // The tree has the `promised` edges, which have to be free, run between targets and make no loop.
-pub fn solve(original: Instance, options: Options, promised: [Edge] = []) -> Solution {
+pub fn solve(original: Instance, promised: [Edge], options: Options) -> Solution {
   claim if result.is_exact { is_least(original, cost_of(result.edges)) }
   claim result.is_exact or original.targets.size > always_exact_targets
 

@@ -2,7 +2,7 @@ import ./instance { total_cost }
 import ./samples { grid_instance }
 
 fn cost_after(instance: Instance, swap_rounds: Size) -> Int {
-  total_cost(solve(instance, Options { exact_steps: 0, swap_rounds }).edges)
+  total_cost(solve(instance, [], Options { exact_steps: 0, swap_rounds }).edges)
 }
 
 test "each round that the options allow is used, and the default leaves nothing to swap" {
