@@ -13,7 +13,7 @@ fn main() {
   links = grid(edit rng, size, side)
   for (count, most) in [(4, 100_000), (100_000, 200)] {
     sites = scattered(edit rng, count).map(node => Site<Int> { node, worth: rng.below(most) })
-    puzzle = Puzzle { node_count: size, links, targets: [size / 2], sites }
+    puzzle = Puzzle { node_count: size, links: copy links, targets: [size / 2], sites }
     _ = timed_choice("{count} sites", puzzle, limits)
   }
 }
