@@ -6,14 +6,15 @@
 // twice the link's price. A tree that joins a group's targets has to travel up all of their stems,
 // so twice its cost is at least the sum of their heights.
 //
-// What's sunk in promised links is left out, of both the prices and the tree's cost.
+// What's sunk in promised links is left out, of both the prices and the tree's cost. The solvers
+// do that too, but this works it out for itself. It shares only `Link.price` with them, and
+// common/lookups.stet says why that's safe.
 
 part bound_proof
 
-import ../solver/promising { extra_price, sunk_cost }
 import ../steiner { Link, Tree }
 import ./rules { has_all, is_tree, runs_between }
-import ./sunk { extra_bill, extra_charge, has_low_extra }
+import ./sunk { extra_bill, extra_charge, extra_cost, has_low_extra }
 
 // A group's first stem has no parent.
 pub data Stem { target: Int, parent: Int?, top: Int }
@@ -35,9 +36,7 @@ pub fn are_within_twice(links: [Link<Int>], trees: [Tree<Int>], drawing: Dendrog
   for tree in trees {
     end = first + tree.targets.size
     if not stand_on(drawing, first, end, tree.targets) { return false }
-    if tree.cost - sunk_cost(links, tree.links) > total_height(drawing.stems, first + 1, end) {
-      return false
-    }
+    if unpromised_cost(links, tree) > total_height(drawing.stems, first + 1, end) { return false }
 
     prove every rival: Tree<Int> {
       if is_tree(links, rival) and has_all(rival, tree.targets) {
@@ -54,14 +53,24 @@ pub fn are_within_twice(links: [Link<Int>], trees: [Tree<Int>], drawing: Dendrog
   true
 }
 
+fn unpromised_price(link: Link<Int>) -> Int {
+  if link.is_promised { 0 } else { link.price() }
+}
+
+fn unpromised_cost(links: [Link<Int>], tree: Tree<Int>) -> Int {
+  claim result == extra_cost(links, tree)
+
+  tree.cost - tree.links.sum(at => if links[at].is_promised { links[at].price() } else { 0 })
+}
+
 fn fits(drawing: Dendrogram, link: Link<Int>) -> Bool {
   claim if result {
-    span(drawing, link, drawing.stems.size) <= 2 * extra_price(link)
+    span(drawing, link, drawing.stems.size) <= 2 * unpromised_price(link)
   }
 
   from = drawing.points.get(link.from) else return false
   to = drawing.points.get(link.to) else return false
-  distance(drawing.stems, from, to) <= 2 * extra_price(link)
+  distance(drawing.stems, from, to) <= 2 * unpromised_price(link)
 }
 
 // The length of the way between two points. The one on the later stem climbs, until they share one.

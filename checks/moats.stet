@@ -5,10 +5,13 @@
 // together with those inside it, is no wider than twice the worth that's there. A tree either
 // crosses a moat or leaves out all that's inside, so twice its total is at least the sum of the
 // widths.
+//
+// It shares `flags` with the solvers, and common/lookups.stet says why that's safe.
 
 part moats_proof
 
-import ../solver/instance { Cost, Edge, Instance, flags }
+import ../common/lookups { flags }
+import ../solver/instance { Cost, Edge, Instance }
 import ./totals { Layout, is_laid, is_near_least_total, missed, misses_a_change, total_for }
 
 // Moat n goes round node n. `parent` is the next one out, which comes later in the list.

@@ -1,5 +1,7 @@
-// Checks that every branch of a finished tree pays. It shares no code with the solvers.
+// Checks that every branch of a finished tree pays. It shares `positions_of` and `Link.price` with
+// the solvers, and common/lookups.stet says why that's safe.
 
+import ../common/lookups { positions_of }
 import ../steiner { Link, Site, SiteTree }
 import ./rules { first_at, is_tree }
 import ./site_rules { branch_sum, every_branch_pays, gains_in, parents_in, targets_in, worth_at }
@@ -33,17 +35,6 @@ pub fn all_branches_pay(links: [Link<Int>], sites: [Site<Int>], one: SiteTree<In
   }
 
   true
-}
-
-// Where each of these distinct nodes is in the list.
-pub fn positions_of<Node: Key + Copy + Owned>(nodes: [Node]) -> Map<Node, Int> {
-  claim every node, at in result { 0 <= at < nodes.size and nodes[at] == node }
-  claim every node in nodes { result.has(node) }
-
-  var positions = Map<Node, Int>()
-  for at, node in nodes { positions[node] = at }
-
-  positions
 }
 
 fn worth_by_node(sites: [Site<Int>], listed: [Int]) -> Map<Int, Int> {

@@ -1,4 +1,5 @@
-// Checks a finished tree against the caller's links. It shares no code with the solvers.
+// Checks a finished tree against the caller's links. It shares `Link.price` with the solvers, and
+// common/lookups.stet says why that's safe.
 
 import ../steiner { Link, Tree }
 import ./rules { bill, has_all, has_no_dead_end, is_tree, leads_on, touches }

@@ -1,7 +1,8 @@
 // Cuts off the branches of a tree that don't pay, and adds paths that do. `worth` has what each
 // node's sites are worth together. Neither step raises the total.
 
-import ./instance { Cost, Edge, Instance, flags, peel, total_cost }
+import ../common/lookups { flags }
+import ./instance { Cost, Edge, Instance, peel, total_cost }
 import ./paths { Arc, Network, unreached }
 
 // The nodes of a tree that has the first target. They may repeat.

@@ -11,7 +11,8 @@ import ../checks/joining {
   Rival, across, all_but, are_linked, can_join, carries_along, cost_of, is_least, join_both,
   join_ends, join_fewer, join_one, joins, label, links_its_ends, meets, stands_alone,
 }
-import ./instance { Edge, Instance, flags }
+import ../common/lookups { flags }
+import ./instance { Edge, Instance }
 import ./paths { Network }
 
 // This is more than any tree costs, and twice it still fits in an Int.

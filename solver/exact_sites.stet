@@ -10,9 +10,10 @@ part proofs/site_table
 
 import ../checks/joining { has_way }
 import ../checks/totals { Layout, is_laid, is_least_total, missed, total_for }
+import ../common/lookups { flags }
 import ./branches { prune }
 import ./exact { cheapest_forks, entry, fork_at, fork_cost, is_tried, only }
-import ./instance { Cost, Edge, Instance, flags }
+import ./instance { Cost, Edge, Instance }
 import ./paths { Network }
 
 // The stops, in ascending order.

@@ -1,6 +1,7 @@
 // The problem as the solvers see it, and how they turn a choice of nodes into a tree.
 
 import graph { UnionFind }
+import ../common/lookups { flags }
 
 pub type Cost = Int where it >= 0
 
@@ -15,16 +16,6 @@ pub fn total_cost(edges: [Edge]) -> Int { edges.sum(edge => edge.cost) }
 
 // A connected graph over the nodes `0..node_count`, and the distinct nodes that have to be joined.
 pub data Instance { node_count: Int, edges: List<Edge>, targets: List<Int> }
-
-// Returns a flag for each node, which is set for those in `nodes`.
-pub fn flags(node_count: Int, nodes: [Int]) -> List<Bool> {
-  claim result.size == node_count
-    and every node in 0..node_count { result[node] == nodes.has(node) }
-
-  var is_set = List.filled(node_count, false)
-  for node in nodes { is_set[node] = true }
-  is_set
-}
 
 // Returns the cheapest tree over `nodes`, less its dead ends. The nodes may repeat. They have to
 // include the targets, and be connected among themselves.

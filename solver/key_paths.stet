@@ -1,7 +1,8 @@
 // Cuts a tree into its key paths. A key node is a target or a fork, and a key path runs from one
 // key node to the next. Taking one out splits the tree in two, and strands no target.
 
-import ./instance { Edge, Instance, flags }
+import ../common/lookups { flags }
+import ./instance { Edge, Instance }
 import ./paths { Network }
 
 // The tree hangs from its first target, and its nodes have positions in preorder. A path's inner

@@ -3,9 +3,10 @@
 
 import ../checks/moats { Moat }
 import ../checks/totals { is_least_total }
+import ../common/lookups { flags }
 import ./branches { prune, total_of }
 import ./exact { Best }
-import ./instance { Cost, Edge, Instance, Peeled, flags, peel }
+import ./instance { Cost, Edge, Instance, Peeled, peel }
 
 // Whether the instance has no loop. It's connected, so it's enough to count its edges. One from a
 // node to itself is no use to a tree, and doesn't count. Two between the same nodes would count as

@@ -2,7 +2,6 @@
 
 part proofs/names, proofs/site_names
 
-import ../checks/paying { positions_of }
 import ../checks/rules {
   all_targets, are_good_trees, bill, ends_of_promises, is_rival, keep_promises, bill_for_all,
   first_at, has_all, has_any, has_no_dead_end, is_good_tree, is_tree, keep_order, list_each_once,
@@ -12,6 +11,7 @@ import ../checks/site_rules {
   are_grouped, every_branch_pays, has_low_total, hold_all, is_good_choice, is_good_site_tree, is_on,
   lists_all_in_reach, lost, sites_of, without_sites, worth_at,
 }
+import ../common/lookups { positions_of }
 import ../steiner { Link, Site, SiteTree, Tree }
 
 // Node n is called `names[n]`.

@@ -3,9 +3,9 @@
 // its price is added back afterward.
 
 import graph { UnionFind }
-import ../checks/paying { positions_of }
 import ../checks/rules { are_tied, closes_loop, ends_of_promises, has_promised_loop }
 import ../checks/sunk { sunk_bill }
+import ../common/lookups { positions_of }
 import ../steiner { Link }
 import ./instance { Edge, Instance }
 

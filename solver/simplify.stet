@@ -9,9 +9,9 @@ import ../checks/joining {
   is_no_harder, join_images, joined_by, joins, label, links_its_ends, links_no_less, meets,
   saves_its_cost,
 }
+import ../common/lookups { flags }
 import ./instance {
-  Edge, Instance, Meeting, flags, is_meeting, meetings, peel, positions_at, total_cost,
-  without_dead_ends,
+  Edge, Instance, Meeting, is_meeting, meetings, peel, positions_at, total_cost, without_dead_ends,
 }
 import ./nearby { spanning_bridges }
 import ./paths { Network }
