@@ -132,40 +132,7 @@ pub fn connect(
   claim succeeds
     == (rules.is_acceptable(node_count, links, targets) and not rules.has_promised_loop(links))
   claim if fails Problem(problem) { rules.has_problem(node_count, links, targets, problem) }
-  claim if succeeds {
-    every tree in result.trees() {
-      rules.is_tree(links, tree)
-        and rules.has_all(tree, tree.targets)
-        and rules.begins_at_first_target(tree)
-        and rules.has_no_dead_end(links, tree)
-        and tree.cost == rules.bill(links, tree.links)
-    }
-  }
-
-  claim if succeeds {
-    every tree in result.trees() { rules.is_within_twice(links, tree) }
-  }
-
-  claim if succeeds {
-    every tree in result.trees() {
-      if tree.is_exact { rules.is_cheapest(links, tree) }
-    }
-  }
-
-  claim if succeeds {
-    every tree in result.trees() { tree.is_exact or tree.targets.size > 5 }
-  }
-
-  claim if succeeds { rules.keep_promises(links, result.trees()) }
-  claim if succeeds {
-    rules.share_out(result.trees(), rules.all_targets(links, targets))
-  }
-
-  claim if succeeds {
-    rules.list_each_once(result.trees())
-      and rules.keep_order(result.trees(), rules.all_targets(links, targets))
-  }
-
+  claim if succeeds { rules.are_good_trees(links, targets, result.trees()) }
   claim if succeeds and result is :separate(trees) { rules.must_be_separate(links, trees) }
   claim before plan_for(_, _, _, passed) { passed == options }
 

@@ -65,11 +65,6 @@ pub proof fn links_no_less(few: [Edge], many: [Edge], nodes: [Int]) {
   carries_along(few, node => label(many, node), nodes)
 }
 
-pub proof fn costs_something(edges: [Edge], nodes: [Int], budget: Int) {
-  require can_join(edges, nodes, budget)
-  claim budget >= 0
-}
-
 pub proof fn join_one(edges: [Edge], nodes: [Int], budget: Int) {
   require budget >= 0,
     every a in nodes {

@@ -3,7 +3,7 @@
 import ../solver/instance { Edge }
 import ../steiner { Link, Tree }
 import ./joining { are_linked, can_join, cost_of, links_its_ends }
-import ./rules { has_all, is_tree }
+import ./rules { has_all, has_no_negative_cost, is_tree }
 import ./sunk { extra_bill, extra_charge, extra_cost, has_least_extra }
 
 pub spec fn stand_for(edges: [Edge], links: [Link<Int>]) -> Bool {
@@ -48,7 +48,7 @@ pub spec fn is_unbeaten(edges: [Edge], tree: Tree<Int>, cost: Int) -> Bool {
 
 pub proof fn beats_every_tree(links: [Link<Int>], edges: [Edge], tree: Tree<Int>) {
   require stand_for(edges, links), is_unbeaten(edges, tree, extra_cost(links, tree))
-  require every link in links { link.is_built or link.cost >= 0 }
+  require has_no_negative_cost(links)
   claim has_least_extra(links, tree)
 
   // A budget has to fit in an Int, so this covers a rival whose bill doesn't.

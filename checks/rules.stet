@@ -194,12 +194,15 @@ pub spec fn must_be_separate<Node: Key>(links: [Link<Node>], trees: [Tree<Node>]
     and cannot_be_joined(links, trees)
 }
 
-// Every target and every link's end is a node, and no link that has to be paid for costs less than
-// nothing.
+// Every target and every link's end is a node.
 pub spec fn is_well_formed(node_count: Int, links: [Link<Int>], targets: [Int]) -> Bool {
-  (every target in targets { 0 <= target < node_count }) and every link in links {
-    0 <= link.from < node_count and 0 <= link.to < node_count and (link.is_built or link.cost >= 0)
-  }
+  (every target in targets { 0 <= target < node_count })
+    and every link in links { 0 <= link.from < node_count and 0 <= link.to < node_count }
+}
+
+// No link that has to be paid for costs less than nothing.
+pub spec fn has_no_negative_cost<Node: Key>(links: [Link<Node>]) -> Bool {
+  every link in links { link.is_built or link.cost >= 0 }
 }
 
 pub spec fn bill_for_all<Node: Key>(links: [Link<Node>]) -> Int {
@@ -212,8 +215,7 @@ pub spec fn is_acceptable(node_count: Int, links: [Link<Int>], targets: [Int]) -
 }
 
 pub spec fn has_usable_costs<Node: Key>(links: [Link<Node>]) -> Bool {
-  (every link in links { link.is_built or link.cost >= 0 })
-    and bill_for_all(links) <= 1_000_000_000_000_000_000
+  has_no_negative_cost(links) and bill_for_all(links) <= 1_000_000_000_000_000_000
 }
 
 // Whether the promised links among the first `count` lead from one node to the other.

@@ -3,8 +3,8 @@
 
 import ../steiner { Link, Tree }
 import ./rules {
-  bill, charge, has_all, has_promised_ends, is_cheapest, is_promised, is_rival, is_tree,
-  is_within_twice,
+  bill, charge, has_all, has_no_negative_cost, has_promised_ends, is_cheapest, is_promised,
+  is_rival, is_tree, is_within_twice,
 }
 
 // A link's charge is sunk if it's promised, and is otherwise extra.
@@ -47,7 +47,7 @@ pub spec fn has_least_extra(links: [Link<Int>], tree: Tree<Int>) -> Bool {
 }
 
 proof fn sinks_no_less(links: [Link<Int>], few: [Int], many: [Int]) {
-  require every link in links { link.is_built or link.cost >= 0 }
+  require has_no_negative_cost(links)
   require few.all_distinct(at => at), every at in few { not is_promised(links, at) or many.has(at) }
   claim 0 <= sunk_bill(links, few) <= sunk_bill(links, many)
 
@@ -63,7 +63,7 @@ proof fn sinks_no_less(links: [Link<Int>], few: [Int], many: [Int]) {
 }
 
 pub proof fn rival_pays_too(links: [Link<Int>], tree: Tree<Int>, rival: Tree<Int>) {
-  require every link in links { link.is_built or link.cost >= 0 }
+  require has_no_negative_cost(links)
   require is_tree(links, tree), has_promised_ends(links, tree), is_rival(links, rival, tree.targets)
   claim 0
     <= sunk_bill(links, tree.links)
@@ -74,7 +74,7 @@ pub proof fn rival_pays_too(links: [Link<Int>], tree: Tree<Int>, rival: Tree<Int
 }
 
 pub proof fn stays_low(links: [Link<Int>], tree: Tree<Int>) {
-  require every link in links { link.is_built or link.cost >= 0 }
+  require has_no_negative_cost(links)
   require is_tree(links, tree), has_promised_ends(links, tree)
   require if tree.is_exact { has_least_extra(links, tree) } else { has_low_extra(links, tree) }
   claim is_within_twice(links, tree) and (not tree.is_exact or is_cheapest(links, tree))

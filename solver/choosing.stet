@@ -100,8 +100,7 @@ fn tree_for(
   options: Options,
 ) -> SiteTree<Int> {
   proved require split.mirrors(links, at), bare.targets == split.groups[at].targets()
-  proved require rules.is_good_tree(links, bare),
-    every link in links { link.is_built or link.cost >= 0 }
+  proved require rules.is_good_tree(links, bare), rules.has_no_negative_cost(links)
   proved require bare.targets.size > 0, bare.targets.all_distinct(target => target)
   proved require are_ascending(own, sites.size), every site in sites { site.worth >= 0 }
   claim result.tree.targets == bare.targets and divides_up(result, sites, own)

@@ -106,7 +106,7 @@ proof fn chosen_total_is_low(
     one.tree.targets.size > 0
   require sums_up(worth, split.renumbered, sites, own), loses_the_same(one, sites, own)
   require every site in sites { site.worth >= 0 }
-  require every link in links { link.is_built or link.cost >= 0 }
+  require rules.has_no_negative_cost(links)
   require is_tree(links, one.tree), has_promised_ends(links, one.tree)
   require is_low_total(
     split.groups[at].instance,

@@ -50,17 +50,6 @@ pub spec fn are_renamed<Node: Key>(names: [Node], trees: [Tree<Int>], named: [Tr
   trees.size == named.size and every at in 0..trees.size { is_renamed(names, trees[at], named[at]) }
 }
 
-pub proof fn bills_the_same<Node: Key>(
-  links: [Link<Node>],
-  targets: [Node],
-  numbered: Numbered<Node>,
-) {
-  require stands_for(numbered, links, targets)
-  claim bill_for_all(numbered.links) == bill_for_all(links)
-  claim (every link in links { link.is_built or link.cost >= 0 })
-    == every link in numbered.links { link.is_built or link.cost >= 0 }
-}
-
 // A name that the graph doesn't have is given the number -1.
 spec fn with_numbers<Node: Key>(names: [Node], rival: Tree<Node>) -> Tree<Int> {
   Tree {

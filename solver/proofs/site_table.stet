@@ -74,11 +74,6 @@ spec fn are_apart(a: Int, b: Int) -> Bool {
   0 <= a < 1 << 62 and 0 <= b < 1 << 62 and a & b == 0
 }
 
-proof fn either_way(a: Int, b: Int) {
-  about are_apart(a, b)
-  claim are_apart(a, b) == are_apart(b, a)
-}
-
 proof fn make_a_fork(a: Int, b: Int) {
   require are_apart(a, b), a > 0, b > 0
   claim (a + b) ^ a == b and (a + b) ^ b == a
