@@ -13,7 +13,7 @@
 part bound_proof
 
 import ../steiner { Link, Tree }
-import ./rules { has_all, is_tree, runs_between }
+import ./rules { has_all, is_tree }
 import ./sunk { extra_bill, extra_charge, extra_cost, has_low_extra }
 
 // A group's first stem has no parent.

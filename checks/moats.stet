@@ -12,7 +12,7 @@ part moats_proof
 
 import ../common/lookups { flags }
 import ../solver/instance { Cost, Edge, Instance }
-import ./totals { Layout, is_laid, is_near_least_total, missed, misses_a_change, total_for }
+import ./totals { Layout, is_laid, is_near_least_total, missed, total_for }
 
 // Moat n goes round node n. `parent` is the next one out, which comes later in the list.
 pub data Moat { parent: Int? = none, width: Cost = 0 }

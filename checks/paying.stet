@@ -3,7 +3,7 @@
 
 import ../common/lookups { positions_of }
 import ../steiner { Link, Site, SiteTree }
-import ./rules { first_at, is_tree }
+import ./rules { is_tree }
 import ./site_rules { branch_sum, every_branch_pays, gains_in, parents_in, targets_in, worth_at }
 
 pub fn all_branches_pay(links: [Link<Int>], sites: [Site<Int>], one: SiteTree<Int>) -> Bool {

@@ -2,7 +2,7 @@
 // common/lookups.stet says why that's safe.
 
 import ../steiner { Link, Tree }
-import ./rules { bill, has_all, has_no_dead_end, is_tree, leads_on, touches }
+import ./rules { bill, has_all, has_no_dead_end, is_tree, touches }
 
 pub fn is_sound(links: [Link<Int>], tree: Tree<Int>) -> Bool {
   claim if result {

@@ -3,9 +3,9 @@
 part proofs/names, proofs/site_names
 
 import ../checks/rules {
-  all_targets, are_good_trees, bill, ends_of_promises, is_rival, keep_promises, bill_for_all,
-  first_at, has_all, has_any, has_no_dead_end, is_good_tree, is_tree, keep_order, list_each_once,
-  must_be_separate, share_out,
+  all_targets, are_good_trees, bill, ends_of_promises, is_rival, keep_promises, first_at, has_all,
+  has_any, has_no_dead_end, is_good_tree, is_tree, keep_order, list_each_once, must_be_separate,
+  share_out,
 }
 import ../checks/site_rules {
   are_grouped, every_branch_pays, has_low_total, hold_all, is_good_choice, is_good_site_tree, is_on,
