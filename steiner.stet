@@ -158,7 +158,7 @@ pub fn connect_named<Node: Key + Copy + Owned>(
   claim if succeeds and result is :separate(trees) { rules.must_be_separate(links, trees) }
   claim before plan_for(_, _, _, passed) { passed == options }
 
-  numbered = naming.number(links, targets)
+  numbered = naming.number_nodes(links, targets)
   node_count = numbered.names.size
   if find_problem(node_count, numbered.links, numbered.targets) is some(problem) { fail problem }
   if find_loop(links) is some(at) { fail :promised_loop(at) }
@@ -243,7 +243,7 @@ pub fn choose_named<Node: Key + Copy + Owned>(
 
   claim before choice_for(_, _, _, _, passed) { passed == options }
 
-  numbered = naming.number(links, targets)
+  numbered = naming.number_nodes(links, targets)
   node_count = numbered.names.size
   if find_problem(node_count, numbered.links, numbered.targets) is some(problem) { fail problem }
   if find_loop(links) is some(at) { fail :promised_loop(at) }

@@ -15,7 +15,7 @@ import ../checks/site_rules {
 import ../checks/sunk { extra_bill, extra_charge, sunk_bill }
 import ../checks/totals { Layout, is_laid, is_low_total, missed }
 import ../steiner { Choice, Link, Options, Site, SiteTree, Tree }
-import ./groups { Split, number }
+import ./groups { Split, number_in_group }
 import ./instance { Cost }
 import ./planning { Solved, laid_out, solve_groups }
 import ./promising { promised_edges, sunk_cost }
@@ -45,7 +45,7 @@ pub fn choice_for(
 
   trees = List.filled_by(
     bare.size,
-    at => tree_for(links, split, at, sites, shares[at], bare[at], options),
+    at => site_tree_for(links, split, at, sites, shares[at], bare[at], options),
   )
   laid = trees.flat_map(one => one.tree.links)
   if not promises.are_all_laid(links, laid) { panic("the solver broke a promise") }
@@ -90,7 +90,7 @@ fn share_sites(sites: [Site<Int>], group_of: [Int?], count: Int) -> (List<List<I
 }
 
 // The tree for the group at one position. `own` has its sites, and `bare` is its tree without them.
-fn tree_for(
+fn site_tree_for(
   links: [Link<Int>],
   split: Split,
   at: Int,

@@ -38,8 +38,8 @@ pub spec fn Split.mirrors(self, links: [Link<Int>], at: Int) -> Bool {
       and (not is_in(@group_of, link.from, at)
         or has_way(
           @groups[at].instance.edges,
-          number(@renumbered, link.from),
-          number(@renumbered, link.to),
+          number_in_group(@renumbered, link.from),
+          number_in_group(@renumbered, link.to),
           extra_charge(links, id),
         ))
   }
@@ -50,7 +50,7 @@ spec fn Split.has_numbered(self, at: Int) -> Bool {
     and has_own_targets(@groups[at], at, @group_of, @renumbered)
     and every node in 0..@group_of.size {
       if is_in(@group_of, node, at) {
-        0 <= number(@renumbered, node) < @groups[at].instance.node_count
+        0 <= number_in_group(@renumbered, node) < @groups[at].instance.node_count
       }
     }
 }
@@ -105,6 +105,8 @@ fn find_parts(node_count: Int, edges: [Edge]) -> Parts {
   claim result.next.size == node_count and every node in result.next { 0 <= node < node_count }
 
   var joined = UnionFind.new(), next = List.filled_by(node_count, node => node)
+
+  // For each root, the last node of its ring, whose `next` is the ring's first.
   var last_at_root = copy next
   for at, edge in edges {
     invariant every done in edges[..at] {
@@ -113,6 +115,10 @@ fn find_parts(node_count: Int, edges: [Edge]) -> Parts {
 
     (a, b) = (joined.find(edge.a), joined.find(edge.b))
     if not joined.union(a, b) { continue }
+
+    // Each ring's last node now leads to the other's first, so b's last is the last of them all.
+    // That's kept at the joined part's root, and UnionFind always makes that the smaller of the
+    // two.
     next.swap(last_at_root[a], last_at_root[b])
     last_at_root[min(a, b)] = last_at_root[b]
   }
@@ -127,6 +133,10 @@ spec fn are_roots(roots: [Size], edges: [Edge]) -> Bool {
 }
 
 // Lists every node once. A ring that has a target is listed from its first one.
+//
+// The other rings are in no group, and `add_nodes` skips them. They're listed for the proof, which
+// has to show that no node of a group is missed. That's plain if none at all is, and otherwise it
+// would take a proof that each ring goes round the whole of its part.
 fn round_the_rings(next: [Int], targets: [Int]) -> List<Int> {
   proved require every node in next + targets { 0 <= node < next.size }
   claim never panics
@@ -265,7 +275,8 @@ fn add_targets(edit groups: [Group], targets: [Int], group_of: [Int?], renumbere
   }
 }
 
-pub spec fn number(renumbered: [Int], node: Int) -> Int { renumbered.get(node) else -1 }
+// A node's number in its own group.
+pub spec fn number_in_group(renumbered: [Int], node: Int) -> Int { renumbered.get(node) else -1 }
 
 spec fn has_nodes(groups: [Group], group_of: [Int?], renumbered: [Int]) -> Bool {
   every node in 0..group_of.size { has_node(groups, group_of, renumbered, node) }
@@ -275,7 +286,7 @@ spec fn has_nodes(groups: [Group], group_of: [Int?], renumbered: [Int]) -> Bool 
 spec fn has_node(groups: [Group], group_of: [Int?], renumbered: [Int], node: Int) -> Bool {
   every at in 0..groups.size {
     if is_in(group_of, node, at) {
-      groups[at].nodes.get(number(renumbered, node)) is some(found) and found == node
+      groups[at].nodes.get(number_in_group(renumbered, node)) is some(found) and found == node
     }
   }
 }
@@ -291,8 +302,8 @@ spec fn has_edges(
     if is_in(group_of, edge.a, at) {
       has_way(
         group.instance.edges,
-        number(renumbered, edge.a),
-        number(renumbered, edge.b),
+        number_in_group(renumbered, edge.a),
+        number_in_group(renumbered, edge.b),
         edge.cost,
       )
     }
@@ -303,7 +314,7 @@ spec fn has_own_targets(group: Group, at: Int, group_of: [Int?], renumbered: [In
   every target in group.instance.targets {
     group.nodes.get(target) is some(node)
       and is_in(group_of, node, at)
-      and number(renumbered, node) == target
+      and number_in_group(renumbered, node) == target
   }
 }
 
@@ -319,6 +330,6 @@ proof fn keeps_its_part(group: Group, at: Int, edges: [Edge], group_of: [Int?], 
     group.targets(),
     group.instance.edges,
     group.instance.targets,
-    node => if is_in(group_of, node, at) { number(renumbered, node) } else { 0 },
+    node => if is_in(group_of, node, at) { number_in_group(renumbered, node) } else { 0 },
   )
 }

@@ -17,7 +17,10 @@ import ../steiner { Link, Site, SiteTree, Tree }
 // Node n is called `names[n]`.
 pub data Numbered<Node> { names: List<Node>, links: List<Link<Int>>, targets: List<Int> }
 
-pub fn number<Node: Key + Copy + Owned>(links: [Link<Node>], targets: [Node]) -> Numbered<Node> {
+pub fn number_nodes<Node: Key + Copy + Owned>(
+  links: [Link<Node>],
+  targets: [Node],
+) -> Numbered<Node> {
   claim stands_for(result, links, targets) and result.names.size < 1 << 32
   claim result.names.size <= 2 * links.size + targets.size
 

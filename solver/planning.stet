@@ -44,7 +44,7 @@ pub fn solve_groups(
   ends = promised_ends(links)
   all_targets = targets + ends
   split = groups.split(node_count, edges, all_targets)
-  trees = split.groups.map(group => tree_for(links, group, options))
+  trees = split.groups.map(group => bare_tree_for(links, group, options))
   proof grouping.keeps_the_rules(links, edges, all_targets, split.group_of, trees)
   prove every at in 0..trees.size {
     if trees[at].is_exact { sunk.has_least_extra(links, trees[at]) }
@@ -77,7 +77,8 @@ pub fn empty_tree() -> Tree<Int> {
   Tree { targets: [], nodes: [], links: [], cost: 0, is_exact: true }
 }
 
-fn tree_for(links: [Link<Int>], group: Group, options: Options) -> Tree<Int> {
+// The tree for a group's targets alone, with no regard to any sites.
+fn bare_tree_for(links: [Link<Int>], group: Group, options: Options) -> Tree<Int> {
   claim result.targets == group.targets() and rules.begins_at_first_target(result)
   claim result.is_exact or result.targets.size > 5
   claim if result.is_exact {

@@ -8,7 +8,7 @@ spec fn lost_in_group(renumbered: [Int], sites: [Site<Int>], own: [Int], nodes: 
 }
 
 spec fn place_of(renumbered: [Int], sites: [Site<Int>], at: Int) -> Int {
-  if 0 <= at < sites.size { number(renumbered, sites[at].node) } else { -1 }
+  if 0 <= at < sites.size { number_in_group(renumbered, sites[at].node) } else { -1 }
 }
 
 spec fn sums_up(worth: [Int], renumbered: [Int], sites: [Site<Int>], own: [Int]) -> Bool {
@@ -56,7 +56,7 @@ proof fn hangs_from_parent(links: [Link<Int>], rival: Tree<Int>, i: Int) {
 
 spec fn layout_of(links: [Link<Int>], renumbered: [Int], rival: Tree<Int>) -> Layout {
   Layout {
-    nodes: rival.nodes.map(node => number(renumbered, node)),
+    nodes: rival.nodes.map(node => number_in_group(renumbered, node)),
     parents: range_list(0, rival.links.size).map(i => parent_of(links, rival, i + 1)),
     costs: rival.links.map(at => extra_charge(links, at)),
   }
@@ -88,7 +88,7 @@ proof fn lays_a_rival(links: [Link<Int>], split: Split, at: Int, rival: Tree<Int
 proof fn loses_no_more(renumbered: [Int], sites: [Site<Int>], own: [Int], nodes: [Int]) {
   require every site in sites { site.worth >= 0 }
   claim 0
-    <= lost_in_group(renumbered, sites, own, nodes.map(node => number(renumbered, node)))
+    <= lost_in_group(renumbered, sites, own, nodes.map(node => number_in_group(renumbered, node)))
     <= lost(sites, own, nodes)
 }
 
@@ -164,7 +164,7 @@ proof fn many_stops_take_many_nodes(
   prove every nodes: List<Int> {
     if hold_all(nodes, sites, one) and not one.tree.is_exact { nodes.size > 5 }
   } by {
-    places = totals.Places { nodes: nodes.map(node => number(split.renumbered, node)) }
+    places = totals.Places { nodes: nodes.map(node => number_in_group(split.renumbered, node)) }
     prove every i, target in split.groups[at].instance.targets {
       nodes.has(one.tree.targets[i]) and places.nodes.has(target)
     }
