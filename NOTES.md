@@ -22,4 +22,4 @@ In all of these, both ends of a promised link count as my targets.
 - Links from a node to itself, and several links between the same two nodes, are allowed, so long as the promised ones make no loop.
 - A named target that no link mentions isn't refused. Like any target with no links, it's a group by itself.
 - With no targets and no promised links, the result is one empty tree, which is exact and costs nothing.
-- If my input has several problems, one with the links or targets is reported first, then a loop of promised links, and then one with the sites.
+- If my input has several problems, one with the links or targets is reported before a loop of promised links, and before one with the sites.

@@ -1,7 +1,8 @@
 # steiner
-A Stet package that builds a low-cost tree joining chosen nodes of a graph, through any other nodes that help. This is the Steiner tree problem, which comes up in laying cable and in finding the joins between database tables. The tree is the best possible for a few targets, and never costs more than twice the best for many. It can also choose which [optional sites](#optional-sites) are worth joining, and you can [promise](#promised-links) that a link will be used.
+This Stet package builds a low-cost tree that joins chosen nodes of a graph, called *targets*, through any other nodes that help. That's the Steiner tree problem, which comes up in laying cable and in finding the joins between database tables. The tree is the best possible for a few targets, and never costs more than twice the best for many.
 
-Add it to your project with `stet add PATH_TO_THIS_FOLDER local/steiner`, and then:
+## Joining your targets
+In your project, run `stet add PATH_TO_THIS_FOLDER local/steiner`. Then save this as src/main.stet, and run it with `stet run`.
 
 ```stet
 import local/steiner { Link }
@@ -23,34 +24,22 @@ fn main() {
 }
 ```
 
-That prints `links [2, 4, 3] cost 6, exact: true`. demo/main.stet lays cable across a map, and finds the joins for a query. Build it with `stet build demo/main.stet -o tmp/demo`, and run `tmp/demo`.
+It prints `links [2, 4, 3] cost 6, exact: true`. For a longer example, run `stet run demo/main.stet` in this folder. It lays cable across a map, and finds the joins for a query.
 
-## Calls
+Links go both ways. Their costs are whole numbers, so give a length in a small enough unit. A built link's cost is ignored.
+
+The answer is `:joined` if one tree has all the targets. Otherwise it's `:separate`, with a tree for each *group* of targets that can be joined. Either way, its `trees()` method gives you a list.
+
+A `Tree` has its `targets`, its `nodes`, its `links` as positions in your list, and its `cost`. Each `links[i]` joins `nodes[i + 1]` to an earlier node, so you can lay the links or write the joins in that order. `is_exact` says that the tree is known to be the best. If it's false, the tree may still happen to be.
+
 | Call | What it does |
 |-|-|
-| `connect(node_count, links, targets, options)` | Joins the targets, in a graph whose nodes are numbered from 0. Time and memory go by the links and targets, so the numbers can be scattered 32-bit ids. `options` can be left out. |
-| `connect_named(links, targets, options)` | The same, for nodes that are your own names or ids, such as `Text`. |
-| `choose(node_count, links, targets, sites, options)` | Like `connect`, but also joins the sites that are worth it. |
-| `choose_named(links, targets, sites, options)` | The same, for your own names or ids. |
-| `plan.trees()`, `choice.trees()` | The one tree, or each separate group's tree, as a list. |
-
-Links go both ways, and their costs are whole numbers, so give a length in a small enough unit. The calls fail with a `Problem` for a node that's out of range, more than 2^32 nodes, a negative cost, costs that add up to more than 10^18, or promised links that make a loop. A built link's cost is ignored.
-
-A `Tree` has its `targets`, its `nodes`, its `links` (as positions in your list), its `cost` and `is_exact`. It grows from its first target: `links[i]` joins `nodes[i + 1]` to an earlier node, so you can lay the links or write the joins in that order.
-
-A group's answer depends only on your options, and on the links, targets and sites that could be joined to it, in the order that you gave them. Other groups and unused node numbers make no difference, except to the positions, and nor does how the nodes are numbered or named.
-
-## How it solves a group of targets
-1. It simplifies the graph. It drops dead ends and nodes that are too far away to help, merges chains and free links, and takes the links that a best tree has to have. If the group's links make no loop, that's enough to find the best tree.
-2. If five targets or fewer are left, it finds the best tree (Dreyfus and Wagner's method). It does so for more if that fits in `Options.exact_steps`. The default covers about 16 targets among 100 nodes, or 11 among 10,000. That takes about a second, or up to 7 or so on a large, tangled graph. Each further target takes two to three times as much.
-3. Otherwise it joins nearby targets (Mehlhorn's method), and then swaps paths for cheaper ones, for up to `Options.swap_rounds` rounds. `is_exact` is then false, though the tree may happen to be the best.
-
-On a grid of a million nodes and two million links, 5 targets take 1 to 3 seconds, and 10,000 take 8 to 23, depending on the machine. Either needs under 500 MB.
-
-Each separate group gets the whole budget, so many small groups that have loops can take far longer than one large one. 100 groups, each of 20 targets among 100 nodes, took 28 seconds. With `Options { exact_steps: 0 }` they took 0.02, and cost 0.3% more.
+| `connect(node_count, links, targets, options)` | It joins the targets, in a graph whose nodes are numbered from 0. |
+| `choose(node_count, links, targets, sites, options)` | It also joins the optional sites that are worth it. |
+| `connect_named(links, targets, options)`, `choose_named(links, targets, sites, options)` | They do the same for nodes that are your own names or ids, such as `Text`. |
 
 ## Optional sites
-A site is a node and its worth, in the same unit as the costs. `choose` picks the sites and the tree together. It aims for the least *total*, which is the tree's cost plus the worth of the sites that it leaves out.
+A site is a node and its worth, in the same unit as the costs. Several may share a node, and their worths then add up. `choose` picks the sites and the tree together. It aims for the least *total*, which is the tree's cost plus the worth of the sites that it leaves out.
 
 ```stet
 import local/steiner { Link, Site }
@@ -80,28 +69,12 @@ fn main() {
 }
 ```
 
-That prints `serve [0, 1] for 14, leave [2], total 19`, and then `out of reach: [3]`.
+It prints `serve [0, 1] for 14, leave [2], total 19`, and then `out of reach: [3]`. Each group has a `SiteTree`, whose `served` and `left_out` are positions in your list of sites.
 
-A `Choice` has a `plan`, which is `:joined` or `:separate` just as it would be with no sites, and the sites that are `out_of_reach`, since no links could join them to a target. Those count in no total. Each group has a `SiteTree`, with its `tree`, the sites that are `served` because their nodes are in it, those that are `left_out`, and its `total`. Sites are given as positions in your list, in ascending order. Several may share a node, and their worths then add up.
-
-Whatever your budgets:
-- Every target is in its group's tree.
-- The total is at most twice the least. It's the least if `tree.is_exact`, and that's always so if the group's targets and sites are on five nodes or fewer, or if its links make no loop.
-- Every branch pays. If a link has no target beyond it, the sites beyond it are worth more than it and the links beyond it cost. So a branch that only breaks even is left out.
-- No left-out node has sites that are worth more than its cheapest path to the tree.
-
-Besides `connect`'s problems, these calls fail with `:negative_worth(position)`, with `:unknown_site(position)` for a numbered site that's outside the graph, and with `:worths_too_large` if the worths, even those out of reach, take the costs past 10^18. A named site that no link or target mentions is just out of reach.
-
-Each group is first solved for its targets alone. If its sites are all on targets or worth nothing, that's its tree, so an empty list of sites gives `connect`'s trees. If its links make no loop, the best tree is found by cutting off the branches that don't pay, in time that's roughly in step with its size. Otherwise it's solved exactly if that fits `exact_steps`. The default covers about 16 targets and sites among 100 nodes, or 11 among 10,000. The graph isn't simplified for this, so a group that's only exact because it simplifies well may not be once it has a site. A larger group gets Goemans and Williamson's method, and then has its branches pruned, its paths swapped, and any site that's worth its path added. If it does better to add such sites to the targets' own tree, you get that.
-
-With sites, a larger `exact_steps` can give a slightly higher total, if neither answer is exact.
-
-A grid of 90,000 nodes with 10,000 sites takes about a second. One of a million nodes with 100,000 sites takes about 25 seconds and 700 MB.
-
-No shape of graph is known to take time or memory in the square of its size, but that isn't proved. The step with no good bound is adding the sites that are worth their paths, since each new path can send its search over the same ground again. A street of 45,000 homes that each pay only once the one before is joined takes under a second, with loops or without.
+The choice's `plan` is `:joined` or `:separate`, just as it would be with no sites. A site is *out of reach* if no links could join it to a target, like a named one that no link or target mentions. It then counts in no total.
 
 ## Promised links
-Mark a link with `is_promised: true` if it has to be used, even where it isn't the cheapest way. That works in all four calls.
+In any call, mark a link with `is_promised: true` if it has to be used, even where it isn't the cheapest way. The rest of the tree is chosen to suit.
 
 ```stet
 import local/steiner { Link }
@@ -119,66 +92,94 @@ fn main() {
 }
 ```
 
-That prints `join customers, orders, addresses by [2, 1] for 4`.
+It prints `join customers, orders, addresses by [2, 1] for 4`.
 
-- A promised link is in its group's tree whatever your budgets, and is listed in the order for laying like any other. You pay for it once, unless it's also built.
-- Its ends count as targets, as if you had given them after your own: in the order of your links, with each `from` before its `to`. So they're in the tree's `targets`, they count toward the five nodes that are always exact, and a promised link that can't be joined to your targets is in a group of its own.
-- The rest of the tree is chosen to suit. Wherever this page compares a cost or a total with the best, that means the best of the trees that have the group's targets and promised links.
-- No tree can have a loop, so if your promised links make one, the call fails with `:promised_loop(position)`, which names the first link that closes one. A promised link from a node to itself is a loop, and so are two between the same nodes.
+Everywhere on this page, a promised link's ends count as targets. It's as if you had given them after your own, in the order of your links, with each `from` before its `to`. So a promised link that can't be joined to your targets is in a group of its own. A tree is only ever compared with others that have its group's targets and promised links.
 
-The solvers treat a promised link as a free one between two targets. It's then swapped into their tree, and its cost is added back. A grid of 90,000 nodes with 1,000 promised links takes under half a second, or just over one with 10,000 sites too.
+## What's refused
+A call fails with a `Problem` for any of these. A link or a site is named by its position.
+
+| Problem | Cause |
+|-|-|
+| `:too_many_nodes` | There are more than 2^32 nodes. |
+| `:unknown_target(node)`, `:link_to_unknown_node(link)`, `:unknown_site(site)` | A node's number is outside the graph. |
+| `:negative_cost(link)`, `:negative_worth(site)` | A link that isn't built, or a site, is below zero. |
+| `:costs_too_large` | The links that aren't built cost more than 10^18 in all. |
+| `:worths_too_large` | The worths, even those out of reach, take that sum past 10^18. |
+| `:promised_loop(link)` | This link closes a loop of promised links, which no tree could have. One from a node to itself is a loop, and so are two between the same nodes. |
 
 ## What's proved, checked and tested
-These lists cover all four calls, with promised links or without. In them, your targets include the ends of your promised links, and a tree is only compared with others that have its group's targets and promised links. checks/rules.stet and checks/site_rules.stet give the rules' exact words.
+These rules cover all four calls, whatever your [budgets](#budgets-and-speed). checks/rules.stet and checks/site_rules.stet have the exact words of those that are proved or checked.
 
-Two gaps apply to every rule:
-- It isn't proved that a call finishes without a panic. The rules are about the answer or the `Problem` that you get when it does.
-- For named nodes, the proofs cover names that are `Text`, `Int` or `(Int, Int)`. Other types run the same code.
+The proofs are about the answer or the `Problem` that you get if a call finishes. For named nodes, they cover names that are `Text`, `Int` or `(Int, Int)`. Other types run the same code.
 
 ### Proved
-- A call is refused if its input has one of the problems on this page, and never otherwise. Your input does have the `Problem` that's reported, at the place that it names.
+- A call is refused if its input has one of the problems above, and never otherwise. Your input does have the `Problem` that's reported, at the place that it names.
 - Each target is listed once, in one group, however often you gave it. No group has a target that you didn't ask for.
-- Groups, and the targets in each, are in the order that you first gave them. The ends of promised links come after your own targets.
-- A tree's nodes begin with its first target.
+- Groups, and the targets in each, are in the order that you first gave them. A tree's nodes begin with its first target.
 - Two targets are in different groups only if no links could join them.
-- A tree is always marked exact if its targets, and any sites that it serves or leaves out, are on five nodes or fewer.
-
-With sites:
-- Each site is in exactly one list, and each list is in ascending order.
-- A served site's node is in its tree, and a left-out site's isn't.
+- A tree is marked exact if its targets, and any sites that it serves or leaves out, are on five nodes or fewer.
+- Each site is in exactly one list, and each list is in ascending order. A served site's node is in its tree, and a left-out site's isn't.
 - A site that links could join to a group is served or left out by that group. So one that's called out of reach really is.
-- The total is the cost plus the worth of the left-out sites.
+- The total is added up correctly.
 
 ### Checked on every call
-The code that builds a tree isn't proved. Its answer is checked, and the call panics if a check fails. It's proved that in any answer that passes:
-- Each tree is made of your links, is connected, has no loop, is in the order for laying, and has all of its group's targets.
-- Every promised link is in its group's tree, whatever your budgets.
+The code that builds a tree isn't proved. Its answer is checked, and the call panics if a check fails. These are proved of any answer that passes:
+- Each tree is made of your links, is connected, has no loop, is in the order for laying, and has all of its group's targets and promised links.
 - The cost is the sum of the tree's links, each counted once, with the built ones free.
-- Without sites, each leaf is a target. With sites, every branch pays, so each leaf is a target or a served site.
+- Without sites, each leaf is a target.
+- With sites, every branch pays. If a link has no target beyond it, the sites beyond it are worth more than it and the links beyond it cost. So a branch that only breaks even is left out, and each leaf is a target or a served site.
 - The cost, or with sites the total, is at most twice the least. If the tree is marked exact, it is the least.
 
 ### Only tested
-- That a valid input gets an answer, and not a panic or an endless loop. Just two steps are proved not to panic, given enough memory: checking your nodes and costs, and splitting the graph into groups.
-- That a site that no links could reach is called out of reach, and not left out. The rules above for totals and for five nodes count every left-out site, so they rely on this.
-- That no left-out node is worth more than its cheapest path to the tree.
-- That a group with more than five targets and sites is solved exactly if that fits `exact_steps`, and that swapping finds the cheaper paths within `swap_rounds`.
-- That a group whose links make no loop is always marked exact.
-- That a group's answer doesn't depend on the rest of the call, or on its nodes' numbers or names.
-- That an empty list of sites gives `connect`'s trees.
-- That `:promised_loop` names the first link to close a loop, and is reported before a site's problem. It's proved that the named link does close one.
-- Time and memory, including that a small graph needs little memory however large its node numbers are. It's proved that the solvers are given no more nodes than your links and targets could mention.
+- A valid input gets an answer, and not a panic or an endless loop. Just two steps are proved not to panic, given enough memory: checking your nodes and costs, and splitting the graph into groups.
+- A site that no links could reach is called out of reach, and not left out. The rules above for totals and for five nodes count every left-out site, so they rely on this.
+- No left-out node has sites that are worth more than its cheapest path to the tree.
+- A group whose links make no loop is marked exact, and takes time that's roughly in step with its size.
+- A group whose sites are all on targets or worth nothing gets the tree that it would with no sites. So an empty list of sites gives `connect`'s trees.
+- A group's answer depends only on your options, and on the links, targets and sites that could be joined to it, in the order that you gave them. Other groups only shift its positions, and it makes no difference how the nodes are numbered or named.
+- `:promised_loop` names the first link to close a loop, and is reported before a site's problem.
+- Budgets, time and memory are as the next section says. Of that, it's only proved that the solvers are given no more nodes than your links and targets could mention.
 
-| Tests | What they try |
-|-|-|
-| Without sites | Every graph of 4 or 5 nodes with a few costs, over 100,000 random graphs of five shapes, and graphs of a million nodes. The optimum comes from brute force on small graphs, and from two textbook methods in tests/reference.stet on up to about 130 nodes. |
-| With sites | test/site_sweep.stet judges over 75,000 random graphs, and compares 55,000 of them with the least total. test/many_sites.stet times graphs of 90,000 nodes. test/streets.stet, test/chains.stet and test/districts.stet limit the time and memory of shapes that could repeat work, such as homes that pay in turn. |
-| With promised links | tests/model.tests compares small graphs with every set of their links, and test/promise_sweep.stet judges over 30,000 random graphs, with sites and without. test/many_promises.stet times graphs of 90,000 nodes. |
-| With other groups | tests/groups.tests expects a random graph to get the same answer when it's shuffled in among another, and by name. |
-| With no loop | tests/model.tests judges small graphs, and test/no_loops.stet times 40,000 nodes in groups of many sizes. |
+## Budgets and speed
+`options` can be left out. It has two budgets, which you can set as in `steiner.Options { exact_steps: 0 }`.
+- A group of more than five targets and sites is solved exactly if that fits in `exact_steps`. The default covers about 16 targets and sites among 100 nodes, or 11 among 10,000. That takes about a second, or up to 7 or so on a large, tangled graph. Each further target takes two to three times as much.
+- A tree that isn't exact has its paths swapped for cheaper ones, for up to `swap_rounds` rounds. The default is 20.
 
-`stet test --scripts` runs all of those but the four slowest graphs, which are in slow/large.stet. It also leaves out slow/many_sites.stet, which times graphs of a million nodes with sites.
+Time and memory go by your links and targets, so node numbers can be scattered 32-bit ids. These times depend on the machine.
 
-## Where the proofs are
+| Graph | Time | Memory |
+|-|-|-|
+| A grid of 90,000 nodes, with 1,000 promised links | Under half a second | |
+| That grid with 10,000 sites, with promised links or without | About a second | |
+| A street of 45,000 homes that each pay only once the one before is joined, with loops or without | Under a second | |
+| A grid of a million nodes and two million links, with 5 targets | 1 to 3 seconds | Under 500 MB |
+| That grid with 10,000 targets | 8 to 23 seconds | Under 500 MB |
+| That grid with 100,000 sites | About 25 seconds | 700 MB |
+
+### Known limits
+- Each group gets the whole of both budgets, and a call has no limit of its own. So many small groups that have loops can take far longer than one large one. 100 groups, each of 20 targets among 100 nodes, took 28 seconds. With `exact_steps: 0` they took 0.02, and cost 0.3% more.
+- A graph isn't simplified when there are sites to choose among. So a group that's only exact because it simplifies well may not be once it has a site.
+- With sites, a larger `exact_steps` can give a slightly higher total, if neither answer is exact.
+- No shape of graph is known to take time or memory in the square of its size. But adding the sites that are worth their paths has no good bound, since each new path can send its search over the same ground again.
+
+## For the next programmer
+### How a group is solved
+Each group is first solved for its targets alone, in solver/solve.stet.
+1. The graph is simplified. That drops dead ends and nodes that are too far away to help, merges chains and free links, and takes the links that a best tree has to have. If there's no loop, nothing is left to do.
+2. If five targets or fewer are left, or the budget allows, Dreyfus and Wagner's method finds the best tree.
+3. Otherwise Mehlhorn's method joins nearby targets, and then paths are swapped.
+
+If sites could make a difference, solver/solve_sites.stet then picks one of three methods.
+1. With no loop, it cuts off the branches that don't pay.
+2. With five nodes or fewer to join, or within the budget, it uses a form of Dreyfus and Wagner's method.
+3. Otherwise it grows a tree by Goemans and Williamson's method, prunes it, swaps its paths and adds any site that's worth its path. If it does better to add such sites to the targets' own tree, you get that.
+
+The solvers treat a promised link as a free one between two targets. It's then swapped into their tree, and its cost is added back.
+
+### Where the proofs are
+solver/ proposes trees, and checks/ has the rules and the code that checks a tree against them. The checks import only data types from solver/. common/lookups.stet says what code both run, and why that's safe.
+
 | Rule | Files |
 |-|-|
 | A tree's shape and cost | checks/shape.stet |
@@ -187,7 +188,20 @@ The code that builds a tree isn't proved. Its answer is checked, and the call pa
 | Groups | solver/groups.stet and checks/grouping.stet |
 | Names | solver/proofs/names.stet and proved.stet |
 | Every branch pays | checks/paying.stet |
-| A total is at most twice the least | Start with checks/totals.stet. Then checks/moats.stet and checks/moats_proof.stet. |
+| A total is at most twice the least | Start with checks/totals.stet, and then read checks/moats.stet and checks/moats_proof.stet. |
 | An exact total is the least | solver/proofs/site_table.stet, or with no loop, solver/loop_free.stet |
 | Sites' lists, groups and names | solver/choosing.stet, and `choices` and `site_names` in solver/proofs/ |
 | Promised links | checks/promises.stet checks that they're kept, checks/sunk.stet carries the bounds over to their cost, and solver/promising.stet finds their loops. |
+
+### Where the tests are
+Run `stet prove`, and then `stet test --scripts`. That leaves out slow/, whose files say how to run them.
+
+| Files | What they try |
+|-|-|
+| steiner.tests, and `sites` and `promises` in tests/ | These are the worked cases. |
+| tests/model.tests | It tries every set of a small graph's links. |
+| tests/random_graphs.tests | It tries larger graphs, and ones with sites or no loop. On up to about 130 nodes, the best cost comes from two textbook methods in tests/reference.stet. |
+| tests/groups.tests | It shuffles one graph in among another, and asks by name. |
+| test/tiny_graphs.stet | It tries every graph of 4 or 5 nodes with a few costs. |
+| The four sweeps in test/ | They judge over 100,000 random graphs of five shapes, 75,000 with sites and 30,000 with promised links. 55,000 of those with sites are compared with the least total. |
+| The rest of test/, and slow/ | They limit the time and memory of graphs of up to a million nodes, and of shapes that could repeat work. |
