@@ -34,6 +34,8 @@ pub fn choose(
   // Several links between the same two nodes shouldn't count as a loop, or use up the budget.
   var instance = copy original
   keep_cheapest(edit instance.edges)
+
+  // Every rival can still be laid, so a bound for these edges holds for the original ones.
   prove every rival: Layout {
     if is_laid(original, rival) { is_laid(instance, rival) }
   }
